@@ -1,0 +1,123 @@
+// One person's case, from the first application to the last appeal. Only this file can change a
+// case, so the claims on the type hold for every case on the page.
+import ./evidence { Delivery, Kind, Need, Request }
+import ./verdict { Merits, Outcome, Pace, Review, judge }
+
+pub const max_appeals = 2
+
+pub data Applicant { name: Text, merits: Merits, needs_specialist: Bool }
+
+pub data Decision { week: Int, review: Review, outcome: Outcome }
+
+pub type Case {
+  pub readonly id: Int,
+  pub readonly applicant: Applicant,
+  pub readonly applied: Int,
+  pub readonly needs: List<Need>,
+  pub readonly decisions: List<Decision> = [],
+  // The week in which each appeal was lodged.
+  pub readonly appeals: List<Int> = [],
+  pub readonly is_moved_up: Bool = false,
+}
+  // Nothing that's required is ever waived.
+  claim @needs.map(need => need.kind) == required(@applicant)
+  // Every decision was made while all of that evidence was current.
+  claim every decision in @decisions {
+    every need in @needs { was_current(need, decision.week) }
+  }
+  // Every outcome follows from the merits and the care taken, whatever became of the evidence.
+  claim every decision in @decisions {
+    decision.outcome == judge(@applicant.merits, decision.review)
+  }
+  // Decisions and appeals take turns, so only a decision can close a case.
+  claim @appeals.size <= @decisions.size <= @appeals.size + 1
+
+// This says what "current" means apart from the code that tests for it.
+spec fn was_current(need: Need, week: Int) -> Bool {
+  any delivery in need.deliveries { 0 <= week - delivery.received < need.kind.life }
+}
+
+fn required(applicant: Applicant) -> List<Kind> {
+  if applicant.needs_specialist {
+    [:income, :residence, :doctor, :specialist, :assessment]
+  } else {
+    [:income, :residence, :doctor, :assessment]
+  }
+}
+
+pub fn Case.new(id: Int, applicant: Applicant, week: Int) -> Case {
+  claim result.applied == week and result.is_open()
+
+  Case { id, applicant, applied: week, needs: required(applicant).map(kind => Need { kind }) }
+}
+
+pub fn Case.is_open(self) -> Bool { @decisions.size == @appeals.size }
+
+pub fn Case.is_on_appeal(self) -> Bool { @is_open() and not @appeals.is_empty() }
+
+pub fn Case.is_ready(self, week: Int) -> Bool {
+  @is_open() and @needs.all(need => need.is_current(week))
+}
+
+// The decision that closed the case, unless it's open.
+pub fn Case.standing_decision(self) -> Decision? {
+  if @is_open() { none } else { @decisions.last() }
+}
+
+// The weeks waited, from the first application until now or until the decision that stands.
+pub fn Case.wait(self, now: Int) -> Int {
+  claim if @is_open() { result == now - @applied }
+  claim if not @is_open() { result == @decisions[@decisions.size - 1].week - @applied }
+
+  (@standing_decision()?.week else now) - @applied
+}
+
+// Puts a request in the tray, unless there's one under way already.
+pub fn Case.raise_request(edit self, need: Size, week: Int) {
+  if @needs[need].request is none { @needs[need].request = Request { raised: week } }
+}
+
+pub fn Case.send_request(edit self, need: Size, week: Int) {
+  request = @needs[need].request else panic("only a request that was raised can be sent")
+  @needs[need].request = Request { ..request, sent: week }
+}
+
+pub fn Case.receive(edit self, need: Size, week: Int) {
+  request = @needs[need].request else panic("only evidence that was asked for can come")
+  @needs[need].deliveries.push(Delivery { raised: request.raised, received: week })
+  @needs[need].request = none
+}
+
+// Decides the case if it's ready. A case with evidence that's missing or expired is left open.
+pub fn Case.decide(edit self, week: Int, pace: Pace) -> Decision? {
+  claim (result is not none)
+    == (old @is_open() and every need in old @needs { was_current(need, week) })
+  claim if result is none { identical(self, old self) }
+  claim if result is some(made) { made.week == week and @decisions == old @decisions + [made] }
+
+  if not @is_ready(week) { return none }
+  review: Review = match @appeals.size {
+    0 => :first(pace)
+    1 => :appeal
+    else => :final_appeal
+  }
+
+  decision = Decision { week, review, outcome: judge(@applicant.merits, review) }
+  @decisions.push(decision)
+  @is_moved_up = false
+  decision
+}
+
+pub fn Case.can_appeal(self) -> Bool {
+  @standing_decision()?.outcome == some(Outcome.refused) and @appeals.size < max_appeals
+}
+
+// Reopens a refused case. Its clock isn't restarted, and the weeks since the refusal count too.
+pub fn Case.appeal(edit self, week: Int) {
+  require @can_appeal()
+  claim @is_open() and @wait(week) == week - old @applied
+
+  @appeals.push(week)
+}
+
+pub fn Case.set_moved_up(edit self, is_moved_up: Bool) { @is_moved_up = is_moved_up and @is_open() }
