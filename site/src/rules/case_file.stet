@@ -59,6 +59,11 @@ pub fn Case.is_ready(self, week: Int) -> Bool {
   @is_open() and @needs.all(need => need.is_current(week))
 }
 
+// When the first of the pieces that are current now will expire.
+pub fn Case.next_expiry(self, now: Int) -> Int? {
+  @needs.filter_map(need => need.expiry()).filter(expiry => expiry > now).min()
+}
+
 // The decision that closed the case, unless it's open.
 pub fn Case.standing_decision(self) -> Decision? {
   if @is_open() { none } else { @decisions.last() }
