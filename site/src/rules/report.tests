@@ -1,0 +1,48 @@
+import ./samples { deliver, deliver_all, new_case }
+
+fn decided(applied: Int, week: Int, clarity: u8 = 99) -> Case {
+  var case = new_case(applied: applied, clarity: clarity)
+  deliver_all(edit case, week)
+  _ = case.decide(week, :rushed)
+  case
+}
+
+// It's refused in week 20, appeals in week 31, gives its income statement again and wins in
+// week 34.
+fn overturned_case() -> Case {
+  var case = decided(applied: 4, week: 20, clarity: 10)
+  case.appeal(31)
+  deliver(edit case, 0, 33)
+  _ = case.decide(34, :rushed)
+  case
+}
+
+test "the waits take in an open case, however old, and leave out one that closed long ago" {
+  cases = [
+    new_case(applied: 1),
+    decided(applied: 2, week: 29),
+    decided(applied: 22, week: 30),
+    overturned_case(),
+  ]
+  found = waits(cases, 30, 43)
+  expect found == Waits { people: 3, open: 1, total: 42 + 8 + 30, longest: 42 }
+  expect found.average().to_fixed(1) == "26.7"
+}
+
+test "repeats, appeals and refusals are counted in the weeks that they fall in" {
+  var chasing = new_case()
+  deliver(edit chasing, 0, 5)
+  chasing.raise_request(0, 35)
+  chasing.raise_request(1, 35)
+  cases = [chasing, overturned_case(), decided(applied: 9, week: 32, clarity: 0)]
+
+  recent = Report(cases, 30, 43)
+  expect (recent.requests, recent.repeats) == (7, 2)
+  expect (recent.appeals, recent.overturned, recent.wrongly_refused) == (1, 1, 1)
+
+  later = Report(cases, 35, 48)
+  expect (later.requests, later.appeals, later.overturned, later.wrongly_refused) == (0, 0, 0, 0)
+  expect cases.map(repeats_in) == [1, 1, 0]
+}
+
+expect Report([], 0, 13).waits.average() == 0.0
