@@ -67,6 +67,6 @@ test "each week's decisions are dated that week, and fit the desks' capacity" {
     this_week = made.filter(decision => decision.week == week)
     expect made.size - before == this_week.size
     expect this_week.count(decision => decision.review is :first(_)) <= 6
-    expect this_week.count(decision => decision.review is not :first(_)) <= 2
+    expect this_week.count(decision => decision.review is not :first(_)) <= 3
   }
 }

@@ -49,7 +49,7 @@ pub fn Desk.rate(self, pace: Pace) -> Int {
     :requests => 14
     :assessments => 3
     :decisions => pace.decisions_a_week
-    :appeals => 2
+    :appeals => 3
   }
 }
 

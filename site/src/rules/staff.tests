@@ -8,16 +8,16 @@ fn pass(edit staff: Staff, weeks: Int) {
   for _ in 0..weeks { staff.pass_week() }
 }
 
-expect capacities(sample()) == [42, 12, 8, 2]
+expect capacities(sample()) == [42, 12, 8, 3]
 expect sample().capacity(:decisions, :rushed) == 14
 
 test "someone who's moved works at half speed for four weeks" {
   var staff = sample()
   staff.move(:requests, :decisions)
   pass(edit staff, 3)
-  expect capacities(staff) == [28, 12, 10, 2]
+  expect capacities(staff) == [28, 12, 10, 3]
   pass(edit staff, 1)
-  expect capacities(staff) == [28, 12, 12, 2]
+  expect capacities(staff) == [28, 12, 12, 3]
 }
 
 test "a move that's taken back costs nothing, even by way of another desk" {

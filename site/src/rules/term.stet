@@ -1,0 +1,96 @@
+// A manager's two years in one office: what they did, and what the figures were each week.
+import ./calendar { handover, last_week }
+import ./office { Office }
+import ./policy { Order, Timing }
+import ./report { Report, quarter }
+import ./scenario { Scenario }
+import ./staff { Desk, Staff }
+import ./verdict { Pace }
+import ./world { World }
+
+// Readings begin half a year before the handover, to show what's being inherited.
+pub const first_reading = handover - 26
+
+pub type Move =
+  | set_timing(Timing)
+  | set_order(Order)
+  | set_pace(Pace)
+  | transfer(from: Desk, to: Desk)
+  | recruit(Desk)
+  | set_moved_up(case: Int, is_moved_up: Bool)
+
+pub data Entry { week: Int, move: Move }
+
+pub type Term {
+  pub readonly scenario: Scenario,
+  pub readonly office: Office,
+  pub readonly log: List<Entry> = [],
+  // One for each week from `first_reading` on, each of which looks back a quarter.
+  pub readonly readings: List<Report> = [],
+}
+
+// The office on the day of the handover.
+pub fn Term.new(scenario: Scenario) -> Term {
+  office = Office(World { seed: scenario.seed }, Staff(scenario.headcount()), scenario.policy())
+  var term = Term { scenario, office }
+  term.run_until(handover)
+  term
+}
+
+pub fn Term.week(self) -> Int { @office.week }
+
+pub fn Term.is_over(self) -> Bool { @week() >= last_week }
+
+pub fn Term.reading(self, week: Int) -> Report { @readings[week - first_reading] }
+
+// The figures since the handover.
+pub fn Term.totals(self) -> Report { Report(@office.cases, handover, @week()) }
+
+// It stops at the end of the term, if that comes first.
+pub fn Term.run_until(edit self, week: Int) {
+  while @week() < week and not @is_over() {
+    @office.pass_week(@scenario.demand(@week()))
+    now = @week()
+    if now >= first_reading { @readings.push(Report(@office.cases, now - quarter, now)) }
+  }
+}
+
+// A move that can't be made, or would change nothing, isn't logged.
+pub fn Term.make(edit self, move: Move) {
+  if not @allows(move) { return }
+  match move {
+    :set_timing(timing) => @office.policy.timing = timing
+    :set_order(order) => @office.policy.order = order
+    :set_pace(pace) => @office.policy.pace = pace
+    :transfer(from, to) => @office.staff.move(from, to)
+    :recruit(desk) => @office.staff.recruit(desk)
+    :set_moved_up(case, is_moved_up) => @office.set_moved_up(case, is_moved_up)
+  }
+
+  @log.push(Entry { week: @week(), move })
+}
+
+pub fn Term.allows(self, move: Move) -> Bool {
+  if @is_over() { return false }
+  match move {
+    :set_timing(timing) => timing != @office.policy.timing
+    :set_order(order) => order != @office.policy.order
+    :set_pace(pace) => pace != @office.policy.pace
+    :transfer(from, to) => from != to and @office.staff.can_spare(from)
+    :recruit(_) => @office.staff.posts_left() > 0
+    :set_moved_up(id, is_moved_up) =>
+      @office.cases.get(id) is some(case) and case.is_open() and case.is_moved_up != is_moved_up
+  }
+}
+
+// Plays a log forward as far as a week, with the moves that were made in that week. Nothing in the
+// office is left to chance, so this gives back just what there was.
+pub fn Term.replay(edit self, log: [Entry], week: Int) {
+  for entry in log {
+    if entry.week > week { break }
+    @run_until(entry.week)
+    @make(entry.move)
+  }
+
+  @run_until(week)
+}

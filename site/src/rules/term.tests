@@ -1,0 +1,58 @@
+import ./targets { Target }
+
+fn played(scenario: Scenario, moves: [Move]) -> Term {
+  var term = Term(scenario)
+  for move in moves { term.make(move) }
+  term.run_until(last_week)
+  term
+}
+
+fn targets_met(term: Term) -> List<Bool> { Target.all.map(target => target.is_met(term)) }
+
+test "no office meets its targets if it's left alone or rushed" {
+  term = played(each(Scenario.all), [:set_pace(each(Pace.steady, Pace.rushed))])
+  expect targets_met(term)[..2] == [false, false]
+}
+
+test "every office can meet its targets" {
+  scenario = each(Scenario.all)
+  var moves: List<Move> = [
+    :set_timing(:together), :set_order(:nearest_expiry), :set_pace(:steady),
+    :recruit(:assessments), :recruit(:decisions), :recruit(:decisions),
+  ]
+  if scenario == :clearance_drive {
+    moves += [:transfer(:requests, :decisions), :transfer(:requests, :appeals)]
+  }
+
+  expect targets_met(played(scenario, moves)) == [true, true, true]
+}
+
+test "serving the newest cases first shortens the backlog, but can't hide the old ones" {
+  alone = played(:paper_chase, []).reading(last_week).waits
+  newest = played(:paper_chase, [:set_order(:newest)]).reading(last_week).waits
+  expect newest.open * 2 < alone.open
+  expect newest.average() > alone.average()
+}
+
+test "a move that changes nothing isn't logged, and nor is one after the end" {
+  var term = Term(:surge)
+  term.make(:set_pace(:steady))
+  term.make(:transfer(:appeals, :requests))
+  term.make(:set_moved_up(-1, true))
+  term.make(:set_moved_up(0, true))
+  term.run_until(last_week + 10)
+  term.make(:recruit(:appeals))
+  expect term.log.is_empty() and term.week() == last_week
+}
+
+test "replaying the log gives back the same office" (steps: List<(Move, Bool)>) {
+  var term = Term(:surge)
+  var replayed = copy term
+  for (move, passes_a_week) in steps {
+    term.make(move)
+    if passes_a_week { term.run_until(term.week() + 1) }
+  }
+
+  replayed.replay(term.log, term.week())
+  expect replayed == term
+}
