@@ -48,7 +48,7 @@ fn Trays.add_tasks(edit self, index: Size, case: Case) {
 }
 
 // A case joins the back of the tray again whenever something is added to it.
-pub fn ready_since(case: Case) -> Int {
+fn ready_since(case: Case) -> Int {
   var since = case.appeals.last() else case.applied
   for need in case.needs {
     if need.deliveries.last() is some(latest) { since = max(since, latest.received) }
@@ -81,4 +81,14 @@ pub fn Trays.delay(self, desk: Desk, case: Case, in_tray_since: Int) -> Int {
   tray = @at(desk)
   rank = @rank(case, in_tray_since)
   tray.tasks.partition_point(task => task.rank < rank) / tray.capacity
+}
+
+// When a case would be decided, if its evidence were all in by the week `ready`.
+pub fn Trays.decision_week(self, case: Case, ready: Int) -> Int {
+  delay = @delay(deciding_desk(case), case, if ready == @now { ready_since(case) } else { @now })
+  match @order {
+    // Here a case keeps its place while it's away, so those ahead of it are dealt with meanwhile.
+    :longest_wait | :nearest_expiry => max(ready, @now + delay)
+    :first_in | :newest => ready + delay
+  }
 }
