@@ -1,5 +1,9 @@
-import ./rules/case_file
+import ./views/figures { Figures }
+import ./views/top_bar { TopBar }
 
 view Page() {
-  <main class="flow"><h1>"The Backlog That Feeds Itself"</h1></main>
+  <TopBar/>
+  <main>
+    <Figures/>
+  </main>
 }

@@ -1,0 +1,37 @@
+// The page's state: the term that's being played, and everything that's worked out from it.
+import ./rules/calendar { last_week }
+import ./rules/term { Term }
+
+pub var term = Term(:paper_chase)
+pub var is_playing = false
+
+const time_a_week = 450ms
+
+pub live scenario = @term.scenario
+pub live week = @term.week()
+
+// The same office with the same applicants, if the manager had changed nothing.
+pub live left_alone: Term = run_out(Term(@scenario))
+
+fn run_out(take untouched: Term) -> Term {
+  untouched.run_until(last_week)
+  untouched
+}
+
+pub fn run_month() {
+  @is_playing = false
+  @term.run_until(calendar.next_month(@week))
+}
+
+pub fn toggle_playing() { @is_playing = not @is_playing and not @term.is_over() }
+
+task play {
+  run while @is_playing
+
+  while not @term.is_over() {
+    await sleep(time_a_week)
+    @term.run_until(@week + 1)
+  }
+
+  @is_playing = false
+}

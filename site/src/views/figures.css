@@ -1,0 +1,42 @@
+.cards { display: grid; grid-template-columns: repeat(5, 1fr); gap: var(--gap-between); }
+
+article { padding: 0.7rem 0.85rem 0.5rem; }
+h2 { font: 600 0.82rem var(--font-sans); color: var(--muted-foreground); }
+
+.reading { display: flex; flex-wrap: wrap; align-items: baseline; column-gap: 0.3rem; margin: 0 0 0.25rem; }
+.reading strong { font: 700 1.75rem/1.2 var(--font-heading); font-variant-numeric: tabular-nums; }
+.reading span, .reading small { color: var(--muted-foreground); font-size: 0.76rem; }
+.reading small { margin-left: auto; }
+
+svg { display: block; width: 100%; touch-action: pan-y; }
+text { fill: var(--muted-foreground); font-size: 10.5px; }
+.level { text-anchor: end; }
+.year { text-anchor: middle; }
+.before { fill: var(--muted); }
+.grid { stroke: var(--border); }
+polyline { fill: none; stroke-linejoin: round; }
+polyline.yours { stroke: var(--fresh); stroke-width: 2.4; }
+polyline.alone { stroke: var(--ghost); stroke-width: 1.4; stroke-dasharray: 3 3; }
+circle.yours { fill: var(--fresh); }
+circle.alone { fill: var(--ghost); }
+
+.key { display: flex; flex-wrap: wrap; gap: 0.1rem 1.1rem; margin: 0.4rem 0.2rem 0; color: var(--muted-foreground); font-size: 0.78rem; }
+.key .note { margin-left: auto; }
+.key .yours::before, .key .alone::before { content: ""; display: inline-block; width: 1.2rem; margin-right: 0.4rem; vertical-align: middle; }
+.key .yours::before { border-top: 3px solid var(--fresh); }
+.key .alone::before { border-top: 2px dashed var(--ghost); }
+
+@media (max-width: 1100px) {
+  .cards { grid-template-columns: repeat(6, 1fr); }
+  article { grid-column: span 2; }
+  article:nth-child(-n + 2) { grid-column: span 3; }
+  .key .note { margin-left: 0; }
+}
+
+@media (max-width: 600px) {
+  .cards { grid-template-columns: repeat(2, minmax(0, 1fr)); }
+  article, article:nth-child(2) { grid-column: auto; }
+  article:first-child { grid-column: span 2; }
+  article:not(:first-child) .reading small { flex-basis: 100%; }
+  article:not(:first-child) text { font-size: 13px; }
+}

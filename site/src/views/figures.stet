@@ -1,0 +1,110 @@
+// The running figures, each with a chart that sets it against the same office left alone.
+import ../rules/calendar { handover, last_week }
+import ../rules/measures { Measure, round_up }
+import ../rules/term { first_reading }
+import ../session
+
+const width = 260.0
+const height = 100.0
+const plot_left = 32.0
+const plot_top = 6.0
+const plot_bottom = 84.0
+
+// The week under the pointer, which all the charts show together.
+var pointed_week: Int? = none
+
+live shown_week = @pointed_week else session.week
+
+pub view Figures() {
+  <section class="figures" aria-label="Figures">
+    <div class="cards">
+      for measure in Measure.all { <Figure measure={measure}/> }
+    </div>
+    <p class="key">
+      <span class="yours">"Your office"</span>
+      <span class="alone">"The same office, left alone"</span>
+      <span class="note">
+        "Week of {calendar.day(@shown_week)}. Waits run from the first application, and count everyone still waiting or decided in the past quarter."
+      </span>
+    </p>
+  </section>
+}
+
+view Figure(measure: Measure) {
+  live yours = session.term.readings.map(report => measure.of(report))
+  live alone = session.left_alone.readings.map(report => measure.of(report))
+
+  <article class="panel" data-measure={measure.name}>
+    <h2>{measure.label}</h2>
+    <p class="reading">
+      <strong>
+        if @yours.get(@shown_week - first_reading) is some(figure) {
+          {measure.format(figure)}
+        } else {
+          "–"
+        }
+      </strong>
+      <span>{measure.unit}</span>
+      <small>"{measure.format(@alone[@shown_week - first_reading])} left alone"</small>
+    </p>
+    <Chart label={measure.label} yours={@yours} alone={@alone}/>
+  </article>
+}
+
+view Chart(label: Str, yours: List<F64>, alone: List<F64>) {
+  live top = round_up(max(yours.max() else 0.0, alone.max() else 0.0))
+
+  <svg
+    viewBox="0 0 {width} {height}"
+    role="img"
+    aria-label="{label}, week by week"
+    on.pointermove={@pointed_week = week_at(event.x * width / event.width)}
+    on.pointerleave={@pointed_week = none}
+  >
+    <rect
+      class="before"
+      x={plot_left}
+      y={plot_top}
+      width={x_of(handover) - plot_left}
+      height={plot_bottom - plot_top}
+    />
+    for level in [0, @top] {
+      y = y_of(F64(level), @top)
+      <line class="grid" x1={plot_left} x2={width} y1={y} y2={y}/>
+      <text class="level" x={plot_left - 4.0} y={y + 3.5}>{level.with_commas()}</text>
+    }
+    for week in [handover, handover + 52] {
+      <line class="grid" x1={x_of(week)} x2={x_of(week)} y1={plot_top} y2={plot_bottom + 4.0}/>
+      <text class="year" x={x_of(week)} y={height - 2.0}>{calendar.short_month(week)}</text>
+    }
+    <polyline class="alone" points={points(alone, @top)}/>
+    <polyline class="yours" points={points(yours, @top)}/>
+    if alone.get(@shown_week - first_reading) is some(figure) {
+      <circle class="alone" cx={x_of(@shown_week)} cy={y_of(figure, @top)} r="2.5"/>
+    }
+    if yours.get(@shown_week - first_reading) is some(figure) {
+      <circle class="yours" cx={x_of(@shown_week)} cy={y_of(figure, @top)} r="3.5"/>
+    }
+  </svg>
+}
+
+// The plot stops short of the right edge, to leave room for the dot.
+const week_width = (width - plot_left - 4.0) / F64(last_week - first_reading)
+
+fn x_of(week: Int) -> F64 { plot_left + F64(week - first_reading) * week_width }
+
+fn y_of(figure: F64, top: Int) -> F64 { plot_bottom - figure / F64(top) * (plot_bottom - plot_top) }
+
+fn week_at(x: F64) -> Int {
+  first_reading
+    + ((x - plot_left) / week_width).round().to_int_clamped(0, last_week - first_reading)
+}
+
+fn points(figures: [F64], top: Int) -> Text {
+  var text = ""
+  for index, figure in figures {
+    text += "{x_of(first_reading + index).to_fixed(1)},{y_of(figure, top).to_fixed(1)} "
+  }
+
+  text
+}

@@ -1,0 +1,33 @@
+import test_tabs { css, open_tab }
+import ./reading { expected_figures, figures, run_months, term_after }
+
+with test_tabs
+
+test "the figures are those of the cases, on the first day and after three months" {
+  tab = open_tab("/")
+  expect figures(tab) == expected_figures(term_after(0))
+  run_months(tab, 3)
+  expect figures(tab) == expected_figures(term_after(13))
+}
+
+test "a chart's line has a point for each week, and ends at the figure" {
+  tab = open_tab("/")
+  run_months(tab, 1)
+  drawn = tab.attribute(css("[data-measure=still_waiting] polyline.yours"), "points") else ""
+  expect tab.texts(css("[data-measure=still_waiting] .level")) == ["0", "1,500"]
+  expect figures(tab)[2] == "456"
+
+  // It's 30 of 130 weeks along a plot 224 wide, and 456 of 1,500 up one that's 78 high.
+  expect drawn.words().list().size == 31 and drawn.ends_with(" 83.7,60.3 ")
+}
+
+test "pointing at a week to come shows where the office is heading, until the pointer leaves" {
+  tab = open_tab("/")
+  chart = css("[data-measure=still_waiting] svg")
+  tab.point_at(chart, 259.0, 20.0)
+  expect figures(tab) == List.filled(5, "–")
+  ending = expected_figures(term_after(104))
+  expect tab.texts(css(".reading small")) == ending.map(figure => "{figure} left alone")
+  tab.hover(css("h1"))
+  expect figures(tab) == expected_figures(term_after(0))
+}
