@@ -25,3 +25,9 @@ main { display: grid; grid-template-columns: minmax(0, 1fr); gap: var(--gap-betw
 
 .panel { min-width: 0; padding: 0.9rem 1rem; border: 1px solid var(--border); border-radius: var(--radius); background: var(--card); }
 .panel h2 { margin: 0; }
+
+.workspace { display: grid; grid-template-columns: minmax(0, 1fr) 19.5rem; gap: var(--gap-between); }
+
+@media (max-width: 1100px) {
+  .workspace { grid-template-columns: minmax(0, 1fr); }
+}

@@ -1,6 +1,6 @@
 // The page's state: the term that's being played, and everything that's worked out from it.
 import ./rules/calendar { last_week }
-import ./rules/term { Term }
+import ./rules/term { Move, Term }
 
 pub var term = Term(:paper_chase)
 pub var is_playing = false
@@ -17,6 +17,8 @@ fn run_out(take untouched: Term) -> Term {
   untouched.run_until(last_week)
   untouched
 }
+
+pub fn make(move: Move) { @term.make(move) }
 
 pub fn run_month() {
   @is_playing = false

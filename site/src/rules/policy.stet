@@ -8,7 +8,7 @@ pub table Timing | label: Str {
 
 pub table Order  | label: Str {
   first_in       | "First in the tray"
-  longest_wait   | "Longest wait"
+  longest_wait   | "Oldest case"
   nearest_expiry | "Nearest expiry"
   newest         | "Newest case"
 }
