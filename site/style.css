@@ -24,7 +24,7 @@ html, body { background: var(--paper); }
 main { display: grid; grid-template-columns: minmax(0, 1fr); gap: var(--gap-between); padding: 0.9rem var(--gutter) 3rem; }
 
 .panel { min-width: 0; padding: 0.9rem 1rem; border: 1px solid var(--border); border-radius: var(--radius); background: var(--card); }
-.panel h2 { margin: 0; }
+h2 { margin: 0; font: 700 1.15rem/1.3 var(--font-heading); }
 
 .workspace { display: grid; grid-template-columns: minmax(0, 1fr) 19.5rem; gap: var(--gap-between); }
 

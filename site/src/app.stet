@@ -1,4 +1,5 @@
 import ./views/figures { Figures }
+import ./views/floor { Floor }
 import ./views/instructions { Instructions }
 import ./views/top_bar { TopBar }
 
@@ -7,7 +8,7 @@ view Page() {
   <main>
     <Figures/>
     <div class="workspace">
-      <div></div>
+      <section class="panel" aria-label="The office"><Floor/></section>
       <Instructions/>
     </div>
   </main>

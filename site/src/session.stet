@@ -1,5 +1,7 @@
 // The page's state: the term that's being played, and everything that's worked out from it.
 import ./rules/calendar { last_week }
+import ./rules/outlook
+import ./rules/whereabouts
 import ./rules/term { Move, Term }
 
 pub var term = Term(:paper_chase)
@@ -9,6 +11,9 @@ const time_a_week = 450ms
 
 pub live scenario = @term.scenario
 pub live week = @term.week()
+pub live trays = @term.office.trays()
+pub live warnings = outlook.warnings(@term.office.cases, @term.office.policy.timing, @trays, @week)
+pub live spots = whereabouts.spots(@term.office.cases, @warnings, @trays, @week)
 
 // The same office with the same applicants, if the manager had changed nothing.
 pub live left_alone: Term = run_out(Term(@scenario))

@@ -19,7 +19,7 @@ pub fn desk_for(kind: Kind) -> Desk {
   if kind == :assessment { :assessments } else { :requests }
 }
 
-pub fn deciding_desk(case: Case) -> Desk {
+fn deciding_desk(case: Case) -> Desk {
   if case.is_on_appeal() { :appeals } else { :decisions }
 }
 

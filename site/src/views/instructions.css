@@ -1,5 +1,4 @@
 .instructions { display: grid; gap: 0.7rem; align-content: start; }
-h2 { font-size: 1.1rem; }
 
 fieldset { display: block; min-width: 0; margin: 0; padding: 0; border: 0; }
 legend { margin: 0 0 0.3rem; padding: 0; font-size: 0.82rem; font-weight: 600; }

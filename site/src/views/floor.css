@@ -1,0 +1,36 @@
+header { display: flex; flex-wrap: wrap; align-items: baseline; justify-content: space-between; gap: 0.2rem 1rem; }
+
+.fresh { --tone: var(--fresh); }
+.repeated { --tone: var(--repeated); }
+.on_appeal { --tone: var(--appeal); }
+.warned { --tone: var(--expired); }
+
+.legend { display: flex; flex-wrap: wrap; gap: 0.1rem 0.9rem; margin: 0; padding: 0; list-style: none; color: var(--muted-foreground); font-size: 0.78rem; }
+.legend li { margin: 0; }
+.legend li::before { content: ""; display: inline-block; width: 0.65rem; height: 0.65rem; margin-right: 0.3rem; border-radius: 50%; background: var(--tone); }
+.legend b { color: var(--foreground); }
+
+.scroller { margin-top: 0.4rem; overflow-x: auto; }
+svg { display: block; width: 100%; min-width: 44rem; }
+
+.bay { fill: var(--muted); }
+.onward { fill: none; stroke: var(--ghost); stroke-width: 2; stroke-linecap: round; stroke-linejoin: round; }
+.name { fill: var(--foreground); font-size: 15px; font-weight: 600; }
+.count { fill: var(--muted-foreground); font-size: 14px; text-anchor: end; }
+
+.dot { fill: var(--tone); }
+
+.loop text { fill: var(--foreground); font-size: 14px; text-anchor: middle; }
+.loop.idle path { opacity: 0.3; }
+.pipe { fill: none; stroke: var(--tone); }
+.arrow { fill: var(--tone); }
+.flow { fill: none; stroke: var(--card); stroke-dasharray: 1 17; stroke-linecap: round; }
+
+@media (prefers-reduced-motion: no-preference) {
+  .dot { transition: translate 420ms ease-in-out; }
+  .playing .flow { animation: flow 600ms linear infinite; }
+}
+
+@keyframes flow {
+  to { stroke-dashoffset: -18; }
+}

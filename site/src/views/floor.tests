@@ -1,0 +1,36 @@
+import test_tabs { css, open_tab }
+import ./reading { repeat_weeks, run_months, term_after }
+
+with test_tabs
+
+test "there's a dot for each open case, and the piles and the legend add up to them" {
+  tab = open_tab("/")
+  tab.click("Nearest expiry")
+  run_months(tab, 3)
+  played = term_after(13, [:set_order(:nearest_expiry)])
+  open = played.office.cases.filter(case => case.is_open())
+  expect tab.count(css(".dot")) == open.size
+
+  piles = tab.texts(css(".count")).map(text => text.cut(' ').0.to_int() else -1)
+  ready = open.filter(case => case.is_ready(played.week()))
+  expect piles.sum() == open.size
+  expect piles[3..] == [
+    ready.count(case => case.appeals.is_empty()),
+    ready.count(case => not case.appeals.is_empty()),
+  ]
+
+  drawn = ["fresh", "repeated", "on_appeal", "warned"].map(mark => tab.count(css(".dot.{mark}")))
+  expect tab.texts(css(".legend b")) == drawn.map(count => "{count}")
+}
+
+test "the loops say how much came back in the past quarter" {
+  tab = open_tab("/")
+  played = term_after(0)
+  since = played.week() - 13
+  repeats = played.office.cases.sum(case => repeat_weeks(case).count(week => week > since))
+  appeals = played.office.cases.sum(case => case.appeals.count(week => week > since))
+  expect tab.texts(css(".loop text")) == [
+    "Evidence expired: {repeats} requests repeated in the past quarter",
+    "{appeals} refusals came back",
+  ]
+}
