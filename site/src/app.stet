@@ -1,3 +1,5 @@
+import widgets/tooltips
+import ./views/desks { Desks }
 import ./views/figures { Figures }
 import ./views/floor { Floor }
 import ./views/instructions { Instructions }
@@ -8,8 +10,9 @@ view Page() {
   <main>
     <Figures/>
     <div class="workspace">
-      <section class="panel" aria-label="The office"><Floor/></section>
+      <section class="panel" aria-label="The office"><Floor/><Desks/></section>
       <Instructions/>
     </div>
   </main>
+  <tooltips.Tooltips/>
 }

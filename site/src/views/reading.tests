@@ -52,3 +52,8 @@ pub fn repeat_weeks(case: Case) -> List<Int> {
 
   weeks
 }
+
+pub fn add_staff(tab: BrowserTab, desk: Str, how: Str) {
+  tab.click("Add staff to {desk}")
+  tab.click(css("[role=menuitem]", showing: how))
+}
