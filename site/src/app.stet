@@ -1,4 +1,6 @@
 import widgets/tooltips
+import ./session
+import ./views/case_dialog { CaseDialog }
 import ./views/desks { Desks }
 import ./views/figures { Figures }
 import ./views/floor { Floor }
@@ -14,5 +16,6 @@ view Page() {
       <Instructions/>
     </div>
   </main>
+  if session.opened_case is some(case) { <CaseDialog case={case}/> }
   <tooltips.Tooltips/>
 }

@@ -6,6 +6,7 @@ import ./rules/term { Move, Term }
 
 pub var term = Term(:paper_chase)
 pub var is_playing = false
+var opened_id: Int? = none
 
 const time_a_week = 450ms
 
@@ -14,6 +15,7 @@ pub live week = @term.week()
 pub live trays = @term.office.trays()
 pub live warnings = outlook.warnings(@term.office.cases, @term.office.policy.timing, @trays, @week)
 pub live spots = whereabouts.spots(@term.office.cases, @warnings, @trays, @week)
+pub live opened_case = @term.office.cases.get(@opened_id else -1)
 
 // The same office with the same applicants, if the manager had changed nothing.
 pub live left_alone: Term = run_out(Term(@scenario))
@@ -30,6 +32,16 @@ pub fn run_month() {
   @term.run_until(calendar.next_month(@week))
 }
 
+pub fn run_week() { @term.run_until(@week + 1) }
+
+// Time stops while a case is being read.
+pub fn open_case(id: Int) {
+  @is_playing = false
+  @opened_id = id
+}
+
+pub fn close_case() { @opened_id = none }
+
 pub fn toggle_playing() { @is_playing = not @is_playing and not @term.is_over() }
 
 task play {
@@ -37,7 +49,7 @@ task play {
 
   while not @term.is_over() {
     await sleep(time_a_week)
-    @term.run_until(@week + 1)
+    run_week()
   }
 
   @is_playing = false

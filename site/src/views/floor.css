@@ -1,4 +1,5 @@
 header { display: flex; flex-wrap: wrap; align-items: baseline; justify-content: space-between; gap: 0.2rem 1rem; }
+h2 small { margin-left: 0.3rem; color: var(--muted-foreground); font: 400 0.78rem var(--font-sans); }
 
 .fresh { --tone: var(--fresh); }
 .repeated { --tone: var(--repeated); }
@@ -18,7 +19,8 @@ svg { display: block; width: 100%; min-width: 44rem; }
 .name { fill: var(--foreground); font-size: 15px; font-weight: 600; }
 .count { fill: var(--muted-foreground); font-size: 14px; text-anchor: end; }
 
-.dot { fill: var(--tone); }
+.dot { fill: var(--tone); stroke: transparent; stroke-width: 2; cursor: pointer; }
+.dot:hover { stroke: var(--foreground); }
 
 .loop text { fill: var(--foreground); font-size: 14px; text-anchor: middle; }
 .loop.idle path { opacity: 0.3; }

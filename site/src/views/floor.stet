@@ -13,7 +13,7 @@ pub view Floor() {
   live reading = session.term.reading(session.week)
 
   <header>
-    <h2>"Everyone who's waiting"</h2>
+    <h2>"Everyone who's waiting "<small>"Pick a dot to open its case"</small></h2>
     <ul class="legend">
       for mark in Mark.all {
         <li class={mark.name}>
@@ -43,6 +43,8 @@ pub view Floor() {
         for dot in piles.stack(session.spots) {
           <circle
             class="dot {dot.mark.name}"
+            data-case={dot.id}
+            on.click={session.open_case(dot.id)}
             r={dot.radius}
             style.translate="{dot.x}px {ground - 2.0 - dot.height}px"
           />

@@ -1,0 +1,51 @@
+import ./calendar { handover }
+import ./policy { Policy }
+import ./samples { deliver, deliver_all, new_case }
+import ./staff { Headcount, Staff }
+
+const now = handover
+
+fn lanes_of(case: Case, timing: Timing) -> List<Lane> {
+  staff = Staff(Headcount { requests: 1, assessments: 1, decisions: 1, appeals: 1 })
+  lanes(case, timing, Trays([case], staff, Policy {}, now), now)
+}
+
+fn weeks_from_now(lane: Lane) -> List<(Stretch, Int, Int)> {
+  lane.spans.map(span => (span.stretch, span.from - now, span.until - now))
+}
+
+test "an expired piece is timed to come back with the doctor's report" {
+  var case = new_case(applied: now - 14)
+  case.raise_request(0, now - 14)
+  case.receive(0, now - 12)
+  deliver(edit case, 1, now - 1)
+  case.raise_request(2, now - 2)
+  case.send_request(2, now - 1)
+
+  found = lanes_of(case, :together)
+  expect found.map(lane => lane.status) == [
+    "Expired. Timed for 25 Jan 2027",
+    "Expires 3 May 2027",
+    "In the post",
+    "Timed for 1 Feb 2027",
+  ]
+  expect weeks_from_now(found[0])
+    == [(:waiting, -14, -12), (:expired, -12, -2), (:expected_wait, 3, 5), (:expected_life, 5, 15)]
+  expect weeks_from_now(found[2])
+    == [(:waiting, -2, 0), (:expected_wait, 0, 5), (:expected_life, 5, 23)]
+}
+
+test "a closed case is shown as it was when it was decided" {
+  var case = new_case(applied: 1, clarity: 10)
+  deliver_all(edit case, 5)
+  _ = case.decide(6, :brisk)
+  case.appeal(10)
+  _ = case.decide(11, :brisk)
+  expect lanes_of(case, :at_once).all(lane => lane.spans.last()?.stretch == some(Stretch.current))
+  expect history(case) == [
+    (1, "Applied"),
+    (6, "Refused after a brisk review"),
+    (10, "Appealed"),
+    (11, "Awarded on appeal"),
+  ]
+}
