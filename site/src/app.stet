@@ -1,6 +1,7 @@
 import widgets/tooltips
 import ./session
 import ./views/case_dialog { CaseDialog }
+import ./views/case_lists { CaseLists }
 import ./views/desks { Desks }
 import ./views/figures { Figures }
 import ./views/floor { Floor }
@@ -15,6 +16,7 @@ view Page() {
       <section class="panel" aria-label="The office"><Floor/><Desks/></section>
       <Instructions/>
     </div>
+    <CaseLists/>
   </main>
   if session.opened_case is some(case) { <CaseDialog case={case}/> }
   <tooltips.Tooltips/>

@@ -47,10 +47,10 @@ pub data Warning { id: Int, first_expiry: Int, in_place: Outlook, moved_up: Outl
 pub fn Warning.pieces_saved(self) -> Int { @in_place.lost.size - @moved_up.lost.size }
 
 // A case that has been moved up stays on the list, so that the move can be taken back. Those with
-// the most to lose come first.
+// the most to save come first.
 pub fn warnings(cases: [Case], timing: Timing, trays: Trays, now: Int) -> List<Warning> {
   found = cases.filter_map(case => warning_for(case, timing, trays, now))
-  found.sorted_by(warning => (-warning.in_place.held, warning.first_expiry, warning.id))
+  found.sorted_by(warning => (-warning.pieces_saved(), warning.first_expiry, warning.id))
 }
 
 fn warning_for(case: Case, timing: Timing, trays: Trays, now: Int) -> Warning? {

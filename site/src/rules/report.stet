@@ -20,7 +20,7 @@ pub data Report {
 }
 
 // Whether the person was waiting at any time from that week on.
-fn was_waiting(case: Case, since: Int) -> Bool {
+pub fn was_waiting(case: Case, since: Int) -> Bool {
   claim if case.is_open() { result }
   claim if not case.is_open() {
     result == (case.decisions[case.decisions.size - 1].week >= since)

@@ -1,0 +1,166 @@
+// Two lists of cases: those that the console has picked out, and everyone behind the figures.
+import fields
+import extra/data_table { DataTable, Query, column }
+import widgets/tabs
+import ../rules/calendar { day }
+import ../rules/case_file { Case }
+import ../rules/outlook { Warning, warning_weeks }
+import ../rules/report { quarter, repeats_in, was_waiting }
+import ../rules/whereabouts { station_of }
+import ../session
+import ./case_dialog { MoveUp }
+
+type Listing = warnings | everyone
+
+pub view CaseLists() {
+  var listing = Listing.warnings
+
+  <section class="panel" id="cases" aria-label="Cases">
+    <tabs.Tabs
+      id="lists"
+      aria-label="Lists of cases"
+      items={Listing.all}
+      selected={@listing}
+      on.select={@listing = value}
+    >
+      view label(tab) {
+        match tab {
+          :warnings => "About to need everything again ({session.warnings.size})"
+          :everyone => "All cases"
+        }
+      }
+    </tabs.Tabs>
+    <tabs.Panel id="lists">
+      match @listing {
+        :warnings => <Warnings/>
+        :everyone => <Everyone/>
+      }
+    </tabs.Panel>
+  </section>
+}
+
+data WarningRow {
+  id: Int,
+  name: Text,
+  wait: Int,
+  first_expiry: Int,
+  at_stake: Int,
+  saved: Int,
+  is_moved_up: Bool,
+}
+
+WarningRow is fields.Fields
+
+fn warning_row(warning: Warning, case: Case, now: Int) -> WarningRow {
+  WarningRow {
+    id: case.id,
+    name: case.applicant.name,
+    wait: case.wait(now),
+    first_expiry: warning.first_expiry,
+    at_stake: warning.in_place.held,
+    saved: warning.pieces_saved(),
+    is_moved_up: case.is_moved_up,
+  }
+}
+
+view Warnings() {
+  var query = Query { page_size: 10 }
+  live rows = session.warnings.map(
+    warning => warning_row(warning, session.term.office.cases[warning.id], session.week)
+  )
+  live columns = [
+    column("name", "Applicant"),
+    column("wait", "Weeks waited", numeric: true),
+    column("first_expiry", "First expiry", numeric: true),
+    column("at_stake", "Pieces at stake", numeric: true),
+    column("saved", "Saved by moving up", numeric: true),
+    data_table.actions_column("Move up", width: 140),
+  ]
+  live table =
+    data_table.table(@rows, row => "{row.id}", @columns, @query, on.query: @query = value)
+
+  <p class="about">
+    "These people have two or more pieces on file. One expires within {warning_weeks} weeks, and as the trays stand, all of them will before a decision. Moving a case up puts it first at every desk, and others wait for it."
+  </p>
+  <data_table.Table
+    table={@table}
+    label="Cases picked out"
+    empty="Nobody is about to lose everything."
+  >
+    view cell(row, field) {
+      match field {
+        "name" => <Name id={row.id} name={row.name}/>
+        "first_expiry" => "{day(row.first_expiry)}"
+        "actions" => <MoveUp
+          class="small"
+          id={row.id}
+          is_moved_up={row.is_moved_up}
+          label="Move up case {row.id}"
+        />
+        else => "{@table.cell_text(row, field)}"
+      }
+    }
+  </data_table.Table>
+  <div class="pages"><data_table.Footer table={@table}/></div>
+}
+
+data CaseRow { id: Int, name: Text, status: Text, wait: Int, repeats: Int, appeals: Int }
+CaseRow is fields.Fields
+
+fn case_row(case: Case) -> CaseRow {
+  status = match case.standing_decision() {
+    some(decision) => if decision.outcome == :awarded { "Awarded" } else { "Refused" }
+    none => "Open: {station_of(case, session.trays, session.week).label.lower_ascii()}"
+  }
+
+  CaseRow {
+    id: case.id,
+    name: case.applicant.name,
+    status,
+    wait: case.wait(session.week),
+    repeats: repeats_in(case),
+    appeals: case.appeals.size,
+  }
+}
+
+view Everyone() {
+  var query = Query { page_size: 10 }
+  live rows = session.term.office.cases
+    .filter(case => was_waiting(case, session.week - quarter))
+    .map(case => case_row(case))
+  live columns = [
+    column("name", "Applicant", also_shows: ["id"]),
+    column("status", "Status", filter: true),
+    column("wait", "Weeks waited", numeric: true, searchable: false),
+    column("repeats", "Times asked again", numeric: true, searchable: false),
+    column("appeals", "Appeals", numeric: true, searchable: false),
+  ]
+  live table = data_table.table(
+    @rows,
+    row => "{row.id}",
+    @columns,
+    @query,
+    default_sort: "-wait",
+    on.query: @query = value,
+  )
+
+  <p class="about">
+    "Everyone behind the reported waits: those still waiting, and those decided in the past quarter."
+  </p>
+  <DataTable table={@table} label="All cases">
+    view cell(row, field) {
+      if field == "name" {
+        <Name id={row.id} name={row.name}/>
+      } else {
+        {@table.cell_text(row, field)}
+      }
+    }
+  </DataTable>
+}
+
+view Name(id: Int, name: Str) {
+  <button class="link" aria-label="Open case {id}, {name}" on.click={session.open_case(id)}>
+    {name}
+  </button>
+  " "<small>"{id}"</small>
+}

@@ -1,0 +1,39 @@
+import test_tabs { BrowserTab, css, open_tab, wait }
+import ./reading { figures, repeat_weeks, term_after }
+
+with test_tabs
+
+fn first_row(tab: BrowserTab) -> List<Text> { tab.texts(css("tbody tr:first-of-type td")) }
+
+test "the warnings are the cases that are marked on the floor, with the most to save first" {
+  tab = open_tab("/")
+  expect tab.is_visible("About to need everything again ({tab.count(css(".dot.warned"))})")
+  expect tab.texts(css("tbody td:nth-child(5)")) == List.filled(10, "4")
+  expect tab.texts(css("tr:has([aria-label='Move up case 996']) td"))
+    == ["Callum Zielinski 996", "24", "25 Jan 2027", "4", "4", "Move up"]
+}
+
+test "moving a case up from the list can be taken back" {
+  tab = open_tab("/")
+  tab.click("Move up case 996")
+  tab.click("Open case 996, Callum Zielinski")
+  expect tab.texts(css("dialog [aria-pressed=true]")) == ["Moved up"]
+  tab.click("Close")
+  tab.click("Move up case 996")
+  expect tab.count(css("td [aria-pressed=true]")) == 0
+}
+
+test "the list of all cases begins with the longest wait, and can be searched" {
+  tab = open_tab("/")
+  tab.click("All cases")
+  now = term_after(0).week()
+  oldest = term_after(0).office.cases.first_where(case => case.is_open()) else panic("one is open")
+  expect first_row(tab)[0] == "{oldest.applicant.name} {oldest.id}"
+  expect first_row(tab)[2..]
+    == [now - oldest.applied, repeat_weeks(oldest).size, oldest.appeals.size].map(n => "{n}")
+  expect first_row(tab)[2] == figures(tab)[1]
+
+  tab.type(css("input[type=search]"), "996")
+  wait(1s)
+  expect first_row(tab) == ["Callum Zielinski 996", "Open: requests", "24", "1", "0"]
+}
