@@ -1,8 +1,11 @@
+import widgets/dialog
 import widgets/tooltips
 import ./session
+import ./views/briefing { Briefing }
 import ./views/case_dialog { CaseDialog }
 import ./views/case_lists { CaseLists }
 import ./views/desks { Desks }
+import ./views/ending { Ending }
 import ./views/figures { Figures }
 import ./views/floor { Floor }
 import ./views/instructions { Instructions }
@@ -11,6 +14,7 @@ import ./views/top_bar { TopBar }
 view Page() {
   <TopBar/>
   <main>
+    if session.term.is_over() { <Ending/> } else { <Briefing/> }
     <Figures/>
     <div class="workspace">
       <section class="panel" aria-label="The office"><Floor/><Desks/></section>
@@ -19,5 +23,6 @@ view Page() {
     <CaseLists/>
   </main>
   if session.opened_case is some(case) { <CaseDialog case={case}/> }
+  <dialog.ConfirmDialog/>
   <tooltips.Tooltips/>
 }

@@ -1,6 +1,8 @@
 // The page's state: the term that's being played, and everything that's worked out from it.
+import widgets/dialog
 import ./rules/calendar { last_week }
 import ./rules/outlook
+import ./rules/scenario { Scenario }
 import ./rules/whereabouts
 import ./rules/term { Move, Term }
 
@@ -23,6 +25,26 @@ pub live left_alone: Term = run_out(Term(@scenario))
 fn run_out(take untouched: Term) -> Term {
   untouched.run_until(last_week)
   untouched
+}
+
+pub action take_over(next: Scenario) {
+  skip if running
+
+  @is_playing = false
+  has_work_to_lose = not @term.log.is_empty() and not @term.is_over()
+  if has_work_to_lose {
+    detail = "What you've done in this office will be lost."
+    if not await dialog.confirm(
+      "Leave this term?",
+      detail: detail,
+      accept: "Leave it",
+      is_destructive: true,
+    ) {
+      return
+    }
+  }
+
+  @term = Term(next)
 }
 
 pub fn make(move: Move) { @term.make(move) }

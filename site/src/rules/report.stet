@@ -58,6 +58,8 @@ pub fn waits(cases: [Case], since: Int, now: Int) -> Waits {
   found
 }
 
+pub fn Waits.closed(self) -> Int { @people - @open }
+
 pub fn Waits.average(self) -> F64 {
   if @people == 0 { 0.0 } else { F64(@total) / F64(@people) }
 }

@@ -19,3 +19,7 @@ pub fn Target.figure(self, term: Term) -> F64 {
 }
 
 pub fn Target.is_met(self, term: Term) -> Bool { @figure(term) <= F64(@limit) }
+
+pub fn Target.figure_text(self, term: Term) -> Text {
+  @figure(term).to_fixed(if self == :average_wait { 1 } else { 0 })
+}

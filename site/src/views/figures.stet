@@ -45,7 +45,7 @@ view Figure(measure: Measure) {
         }
       </strong>
       <span>{measure.unit}</span>
-      <small>"{measure.format(@alone[@shown_week - first_reading])} left alone"</small>
+      <small>"Left alone: {measure.format(@alone[@shown_week - first_reading])}"</small>
     </p>
     <Chart label={measure.label} yours={@yours} alone={@alone}/>
   </article>

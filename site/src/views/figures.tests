@@ -27,7 +27,7 @@ test "pointing at a week to come shows where the office is heading, until the po
   tab.point_at(chart, 259.0, 20.0)
   expect figures(tab) == List.filled(5, "–")
   ending = expected_figures(term_after(104))
-  expect tab.texts(css(".reading small")) == ending.map(figure => "{figure} left alone")
+  expect tab.texts(css(".reading small")) == ending.map(figure => "Left alone: {figure}")
   tab.hover(css("h1"))
   expect figures(tab) == expected_figures(term_after(0))
 }

@@ -17,7 +17,7 @@ test "each instruction reaches the office, and leaves the office to compare with
   expect figures(tab) == expected_figures(term_after(13, moves))
   untouched = expected_figures(term_after(13))
   expect figures(tab) != untouched
-  expect tab.texts(css(".reading small")) == untouched.map(figure => "{figure} left alone")
+  expect tab.texts(css(".reading small")) == untouched.map(figure => "Left alone: {figure}")
 }
 
 test "a pace says what it costs" {

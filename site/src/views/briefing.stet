@@ -1,0 +1,45 @@
+// Which office this is, what's wrong with it, and what the manager has to reach.
+import icons { Icon }
+import widgets/menus
+import ../rules/scenario { Scenario }
+import ../rules/targets { Target }
+import ../session
+
+pub view Briefing() {
+  <section class="briefing" aria-label="Briefing">
+    <div>
+      <header><h2>{session.scenario.title}</h2><OfficeMenu class="ghost small"/></header>
+      <p>
+        "You have two years to run this disability benefits office. {session.scenario.briefing()}"
+      </p>
+    </div>
+    <Targets/>
+  </section>
+}
+
+pub view OfficeMenu(...button) {
+  <menus.Menu ...>
+    view label() { "Change office"<Icon name={icons.chevron_down}/> }
+    for next in Scenario.all {
+      <menus.MenuItem on.click={session.take_over(next)}>
+        if next == session.scenario { "{next.title}, from the start" } else { {next.title} }
+      </menus.MenuItem>
+    }
+  </menus.Menu>
+}
+
+pub view Targets() {
+  <ul class="targets" aria-label="Targets for the end of the term">
+    for target in Target.all {
+      is_met = target.is_met(session.term)
+      <li class.met={is_met}>
+        <Icon name={if is_met { icons.circle_check } else { icons.circle_x }}/>
+        <span>{target.label}</span>
+        <span class="sr-only">
+          if is_met { "Met, at" } else { "Not met, at" }
+        </span>
+        <b>{target.figure_text(session.term)}</b>
+      </li>
+    }
+  </ul>
+}

@@ -1,0 +1,59 @@
+import test_tabs { css, open_tab }
+import ../rules/calendar { handover, last_week }
+import ../rules/term { Term }
+import ./reading { add_staff, repeat_weeks, run_months, term_after }
+
+with test_tabs
+
+// The years waited, the repeats, the overturned decisions and the wrong refusals since the
+// handover.
+fn expected_totals(played: Term) -> List<Int> {
+  var weeks = 0, repeats = 0, overturned = 0, wrong = 0
+  for case in played.office.cases {
+    repeats += repeat_weeks(case).count(week => week > handover)
+    if case.is_open() {
+      weeks += last_week - case.applied
+      continue
+    }
+
+    last = case.decisions[case.decisions.size - 1]
+    if last.week < handover { continue }
+    weeks += last.week - case.applied
+    if last.outcome == :awarded and case.decisions.size > 1 { overturned += 1 }
+    if last.outcome == :refused and case.applicant.merits.is_eligible { wrong += 1 }
+  }
+
+  [(F64(weeks) / 52.0).round().to_int() else -1, repeats, overturned, wrong]
+}
+
+test "a term that goes well ends with its totals, and can be tried again" {
+  tab = open_tab("/")
+  tab.click("Timed together")
+  tab.click("Nearest expiry")
+  add_staff(tab, "Decisions", "Train a recruit")
+  add_staff(tab, "Assessments", "Train a recruit")
+  run_months(tab, 24)
+  yours = expected_totals(term_after(104, [
+    :set_timing(:together), :set_order(:nearest_expiry), :recruit(:decisions),
+    :recruit(:assessments),
+  ]))
+  alone = expected_totals(term_after(104))
+  expect tab.is_visible("You broke the loop")
+  expect tab.texts(css(".ending .yours")) == yours.map(n => n.with_commas())
+  expect tab.texts(css(".ending .alone")) == alone.map(n => "Left alone: {n.with_commas()}")
+  expect tab.has_text(
+    css(".summary"),
+    "waited {(alone[0] - yours[0]).with_commas()} years less than",
+  )
+
+  tab.click("Try again")
+  expect tab.is_visible("104 weeks left") and tab.is_checked("First in the tray")
+}
+
+test "rushing makes people wait longer, and the ending says so" {
+  tab = open_tab("/")
+  tab.click("Rushed")
+  run_months(tab, 24)
+  expect tab.is_visible("The backlog is still feeding itself")
+  expect tab.has_text(css(".summary"), "years more than") and tab.count(css(".met")) == 0
+}
