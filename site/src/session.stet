@@ -1,12 +1,16 @@
 // The page's state: the term that's being played, and everything that's worked out from it.
+import storage
 import widgets/dialog
 import ./rules/calendar { last_week }
 import ./rules/outlook
+import ./rules/save { Save }
 import ./rules/scenario { Scenario }
 import ./rules/whereabouts
 import ./rules/term { Move, Term }
 
-pub var term = Term(:paper_chase)
+live saved = storage.slot("term", Save {}, on.outside_change: follow_other_tab())
+
+pub var term: Term = @saved.value.restore()
 pub var is_playing = false
 var opened_id: Int? = none
 
@@ -17,6 +21,8 @@ pub live week = @term.week()
 pub live trays = @term.office.trays()
 pub live warnings = outlook.warnings(@term.office.cases, @term.office.policy.timing, @trays, @week)
 pub live spots = whereabouts.spots(@term.office.cases, @warnings, @trays, @week)
+pub live before_last_move = Save.of(@term).before_last_move()
+pub live a_month_earlier = Save.of(@term).a_month_earlier()
 pub live opened_case = @term.office.cases.get(@opened_id else -1)
 
 // The same office with the same applicants, if the manager had changed nothing.
@@ -44,17 +50,47 @@ pub action take_over(next: Scenario) {
     }
   }
 
-  @term = Term(next)
+  go_to(Save { scenario: next })
 }
 
-pub fn make(move: Move) { @term.make(move) }
+pub fn make(move: Move) {
+  @term.make(move)
+  keep()
+}
+
+fn keep() { @saved.set(Save.of(@term)) }
+
+fn show(other: Save) {
+  @is_playing = false
+  @opened_id = none
+  @term = other.restore()
+}
+
+fn follow_other_tab() { show(@saved.value) }
+
+fn go_to(other: Save) {
+  show(other)
+  keep()
+}
+
+pub fn undo() {
+  if @before_last_move is some(earlier) { go_to(earlier) }
+}
+
+pub fn go_back_a_month() {
+  if @a_month_earlier is some(earlier) { go_to(earlier) }
+}
 
 pub fn run_month() {
   @is_playing = false
   @term.run_until(calendar.next_month(@week))
+  keep()
 }
 
-pub fn run_week() { @term.run_until(@week + 1) }
+pub fn run_week() {
+  @term.run_until(@week + 1)
+  keep()
+}
 
 // Time stops while a case is being read.
 pub fn open_case(id: Int) {

@@ -24,6 +24,24 @@ pub view TopBar() {
       ></progress>
     </div>
     <div class="row controls">
+      <button
+        class="ghost icon"
+        aria-label="Undo"
+        data-tip="Undo this week's last change"
+        disabled={session.before_last_move is none}
+        on.click={session.undo()}
+      >
+        <Icon name={icons.undo_2}/>
+      </button>
+      <button
+        class="ghost icon"
+        aria-label="Back a month"
+        data-tip="Go back a month, to try it another way"
+        disabled={session.a_month_earlier is none}
+        on.click={session.go_back_a_month()}
+      >
+        <Icon name={icons.step_back}/>
+      </button>
       <button class="play" disabled={@is_over} on.click={session.toggle_playing()}>
         if session.is_playing {
           <Icon name={icons.pause}/>"Pause"

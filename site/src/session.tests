@@ -1,0 +1,78 @@
+import test_tabs { css, open_tab, wait }
+import ./views/reading { add_staff, expected_figures, figures, run_months, term_after }
+
+with test_tabs
+
+test "a reload comes back to the same office in the same week" {
+  tab = open_tab("/")
+  tab.click("Change office")
+  tab.click("The surge")
+  add_staff(tab, "Decisions", "Train a recruit")
+  run_months(tab, 2)
+  tab.click("Brisk")
+  tab.click("Play")
+  wait(1s)
+  before = figures(tab)
+  tab.reload()
+  expect figures(tab) == before and tab.is_visible("94 weeks left") and tab.is_checked("Brisk")
+  expect tab.texts(css(".training")) == ["In training for 6 more weeks"]
+}
+
+test "undo takes back this week's changes one at a time, and no earlier ones" {
+  tab = open_tab("/")
+  tab.click("Careful")
+  run_months(tab, 1)
+  expect tab.is_disabled("Undo")
+  add_staff(tab, "Requests", "Train a recruit")
+  tab.click("Rushed")
+  tab.click("Undo")
+  expect tab.is_checked("Careful") and tab.count(css(".training")) == 1
+  tab.click("Undo")
+  expect tab.count(css(".training")) == 0 and tab.is_disabled("Undo")
+  tab.reload()
+  expect tab.count(css(".training")) == 0 and tab.is_checked("Careful")
+}
+
+test "going back a month forgets what came after" {
+  tab = open_tab("/")
+  expect tab.is_disabled("Back a month")
+  tab.click("Nearest expiry")
+  run_months(tab, 2)
+  tab.click("Rushed")
+  tab.click("Play")
+  tab.click("Back a month")
+  wait(2s)
+  expect tab.is_visible("February 2027") and tab.is_checked("Steady")
+  run_months(tab, 2)
+  expect figures(tab) == expected_figures(term_after(13, [:set_order(:nearest_expiry)]))
+}
+
+test "a second tab follows the first" {
+  first = open_tab("/")
+  second = open_tab("/")
+  second.click(css("[data-case='996']"))
+  first.click("Careful")
+  run_months(first, 1)
+  wait(1s)
+  expect second.count(css("dialog")) == 0
+  expect second.is_checked("Careful") and figures(second) == figures(first)
+}
+
+test "two tabs that are both playing end up in the same week" {
+  first = open_tab("/")
+  second = open_tab("/")
+  first.click("Play")
+  second.click("Play")
+  wait(2s)
+  first.click("Run a month")
+  wait(2s)
+  expect second.texts(css("#weeks-left")) == first.texts(css("#weeks-left"))
+}
+
+test "a save that can't be read gives a fresh start" {
+  tab = open_tab("/")
+  run_months(tab, 1)
+  tab.store(:local, "term", "not a term")
+  tab.reload()
+  expect tab.is_visible("104 weeks left")
+}
