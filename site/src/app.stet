@@ -1,6 +1,7 @@
 import widgets/dialog
 import widgets/tooltips
 import ./session
+import ./views/advisor { Advisor }
 import ./views/briefing { Briefing }
 import ./views/case_dialog { CaseDialog }
 import ./views/case_lists { CaseLists }
@@ -16,6 +17,7 @@ view Page() {
   <main>
     if session.term.is_over() { <Ending/> } else { <Briefing/> }
     <Figures/>
+    if not session.term.is_over() { <Advisor/> }
     <div class="workspace">
       <section class="panel" aria-label="The office"><Floor/><Desks/></section>
       <Instructions/>

@@ -1,13 +1,11 @@
 // The staff at each desk, under its pile, with a menu that brings more.
 import icons { Icon }
 import widgets/menus
+import ../rules/advice { long_tray }
 import ../rules/evidence { Kind }
 import ../rules/staff { Desk, Person, learning_weeks, training_weeks }
 import ../rules/whereabouts { Station }
 import ../session
-
-// A tray that holds this many weeks of work is pointed out.
-const long_tray = 6
 
 live team = session.term.office.staff
 

@@ -1,0 +1,30 @@
+import ./calendar { last_week, next_month }
+import ./outlook
+import ./scenario { Scenario }
+
+fn advice_for(played: Term) -> Advice {
+  office = played.office
+  advise(
+    played,
+    outlook.warnings(office.cases, office.policy.timing, office.trays(), office.week).size,
+  )
+}
+
+test "a suggestion can always be taken, and taking them all halves the wait in every office" {
+  var played = Term(each(Scenario.all))
+  var alone = copy played
+  alone.run_until(last_week)
+  while not played.is_over() {
+    while advice_for(played).suggestion is some(suggestion) {
+      expect played.allows(suggestion.move)
+      played.make(suggestion.move)
+    }
+
+    played.run_until(next_month(played.week()))
+  }
+
+  expect played.reading(last_week).waits.average() * 2.0 < alone.reading(last_week).waits.average()
+}
+
+expect advice_for(Term(:clearance_drive)).suggestion?.move == some(Move.set_pace(:steady))
+expect advice_for(Term(:surge)).suggestion?.move == some(Move.recruit(:decisions))
