@@ -65,7 +65,7 @@ fn about_demand(played: Term) -> Advice? {
 
   desk = try Desk.all.min_by(desk => applications_covered(played, desk))
   Advice {
-    text: "Applications will soon rise to {coming} a week, and a recruit takes {training_weeks} weeks to train. {desk.label} would be the furthest behind.",
+    text: "Applications will soon rise to {coming} a week, and a recruit takes {training_weeks} weeks to train. The {desk.name} desk would be the furthest behind.",
     suggestion: Suggestion { label: "Train a recruit there", move: :recruit(desk) },
   }
 }
@@ -84,14 +84,14 @@ fn about_staff(played: Term) -> Advice {
     return Advice { text: "Every tray is short. Let time run, and watch for one that grows." }
   }
 
-  fact = "{desk.label} has the longest tray, with {weeks} weeks of work."
+  fact = "The {desk.name} desk has the longest tray, with {weeks} weeks of work."
   if played.office.staff.at(desk).any(person => person.standing != :settled) {
     return Advice { text: "{fact} Someone there is still learning the job, so let time run." }
   }
 
   if Desk.all.first_where(other => other != desk and has_slack(played, other)) is some(from) {
     return Advice {
-      text: "{fact} {from.label} has more people than new applications need.",
+      text: "{fact} The {from.name} desk has more people than new applications need.",
       suggestion: Suggestion { label: "Move someone across", move: :transfer(from, desk) },
     }
   }

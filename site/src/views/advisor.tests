@@ -9,7 +9,10 @@ test "the console's suggestions lead from the timing to the order of work to the
   expect tab.is_checked("Timed together")
   expect tab.has_text(css("aside"), "{tab.count(css(".dot.warned"))} people are about to")
   tab.click("Put the nearest expiry first")
-  expect tab.has_text(css("aside"), "Assessments has the longest tray, with 16 weeks of work.")
+  expect tab.has_text(
+    css("aside"),
+    "The assessments desk has the longest tray, with 16 weeks of work.",
+  )
   tab.click("Train a recruit there")
   expect tab.count(css("[data-desk=assessments] .training")) == 1
   expect tab.count(css("aside button")) == 0

@@ -1,6 +1,7 @@
 // Which office this is, what's wrong with it, and what the manager has to reach.
 import icons { Icon }
 import widgets/menus
+import ../rules/calendar { last_week, month }
 import ../rules/scenario { Scenario }
 import ../rules/targets { Target }
 import ../session
@@ -13,7 +14,7 @@ pub view Briefing() {
         "You have two years to run this disability benefits office. {session.scenario.briefing()}"
       </p>
     </div>
-    <Targets/>
+    <div><h3>"Targets for {month(last_week)}"</h3><Targets/></div>
   </section>
 }
 

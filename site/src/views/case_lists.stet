@@ -73,7 +73,7 @@ view Warnings() {
     column("wait", "Weeks waited", numeric: true),
     column("first_expiry", "First expiry", numeric: true),
     column("at_stake", "Pieces at stake", numeric: true),
-    column("saved", "Saved by moving up", numeric: true),
+    column("saved", "Moving up saves", numeric: true),
     data_table.actions_column("Move up", width: 140),
   ]
   live table =

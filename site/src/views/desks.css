@@ -6,8 +6,8 @@
 .desk h3 { display: none; margin: 0; font: 600 0.95rem var(--font-sans); }
 p { margin: 0; }
 
-.people { display: flex; flex-wrap: wrap; gap: 2px; margin: 0 0 0.3rem; padding: 0; list-style: none; }
-.people li { position: relative; display: grid; place-items: center; width: 1.45rem; height: 1.45rem; margin: 0; border: 1px solid var(--foreground); border-radius: 50%; font-size: 0.85rem; }
+.people { display: flex; flex-wrap: wrap; gap: 1px; margin: 0 0 0.3rem; padding: 0; list-style: none; }
+.people li { position: relative; display: grid; place-items: center; width: 1.3rem; height: 1.3rem; margin: 0; border: 1px solid var(--foreground); border-radius: 50%; font-size: 0.78rem; }
 .people .settled { background: var(--foreground); color: var(--card); }
 .people .learning { background: linear-gradient(to top, var(--ghost) 50%, transparent 50%); }
 .people .training { border-style: dashed; }
@@ -16,7 +16,7 @@ p { margin: 0; }
 .load.long { color: var(--expired); }
 .rate { flex: 1; margin-bottom: 0.45rem; color: var(--muted-foreground); font-size: 0.78rem; }
 
-.option { display: grid; text-align: start; }
+.option { display: grid; padding-block: 0.25rem; text-align: start; }
 .option small { color: var(--muted-foreground); font-size: 0.76rem; }
 
 .lifetimes { color: var(--muted-foreground); font-size: 0.76rem; }

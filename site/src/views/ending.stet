@@ -1,6 +1,7 @@
 // The account of a finished term, set against the same office left alone.
 import ../rules/report { Report }
 import ../rules/targets { Target }
+import ../rules/term { Term }
 import ../session
 import ./briefing { OfficeMenu, Targets }
 
@@ -20,10 +21,15 @@ fn Total.of(self, totals: Report) -> Int {
   }
 }
 
-table headline(targets_met: Int) -> Str {
-  3    => "You broke the loop"
-  2    => "Two targets out of three"
-  else => "The backlog is still feeding itself"
+fn headline(yours: Term, alone: Term) -> Text {
+  met = Target.all.count(target => target.is_met(yours))
+  if met == Target.all.size { return "You broke the loop" }
+  is_much_shorter = Target.average_wait.figure(yours) < 0.8 * Target.average_wait.figure(alone)
+  if is_much_shorter {
+    "Shorter waits, and {met} of {Target.all.size} targets met"
+  } else {
+    "The backlog is still feeding itself"
+  }
 }
 
 fn comparison(yours: Int, alone: Int) -> Text {
@@ -37,7 +43,7 @@ pub view Ending() {
 
   <section class="panel ending" aria-label="The end of your term" tabindex="-1" autofocus>
     <div>
-      <h2>{headline(Target.all.count(target => target.is_met(session.term)))}</h2>
+      <h2>{headline(session.term, session.left_alone)}</h2>
       <p class="summary">
         "Between them, {@yours.waits.people.with_commas()} people waited {comparison(Total.years_waited.of(@yours), Total.years_waited.of(@alone))} they would have in the office left alone. That counts the {@yours.waits.open.with_commas()} who are still waiting."
       </p>

@@ -57,3 +57,10 @@ test "rushing makes people wait longer, and the ending says so" {
   expect tab.is_visible("The backlog is still feeding itself")
   expect tab.has_text(css(".summary"), "years more than") and tab.count(css(".met")) == 0
 }
+
+test "a term that misses its targets still gets credit for shorter waits" {
+  tab = open_tab("/")
+  tab.click("Nearest expiry")
+  run_months(tab, 24)
+  expect tab.is_visible("Shorter waits, and 1 of 3 targets met")
+}

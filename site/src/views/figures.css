@@ -17,12 +17,14 @@ text { fill: var(--muted-foreground); font-size: 10.5px; }
 polyline { fill: none; stroke-linejoin: round; }
 polyline.yours { stroke: var(--fresh); stroke-width: 2.4; }
 polyline.alone { stroke: var(--ghost); stroke-width: 1.4; stroke-dasharray: 3 3; }
+path.change { fill: var(--foreground); }
 circle.yours { fill: var(--fresh); }
 circle.alone { fill: var(--ghost); }
 
 .key { display: flex; flex-wrap: wrap; gap: 0.1rem 1.1rem; margin: 0.4rem 0.2rem 0; color: var(--muted-foreground); font-size: 0.78rem; }
 .key .note { margin-left: auto; }
 .key .yours::before, .key .alone::before { content: ""; display: inline-block; width: 1.2rem; margin-right: 0.4rem; vertical-align: middle; }
+.key .change::before { content: "▲"; margin-right: 0.3rem; color: var(--foreground); font-size: 0.6rem; }
 .key .yours::before { border-top: 3px solid var(--fresh); }
 .key .alone::before { border-top: 2px dashed var(--ghost); }
 

@@ -23,6 +23,7 @@ pub view Figures() {
     <p class="key">
       <span class="yours">"Your office"</span>
       <span class="alone">"The same office, left alone"</span>
+      <span class="change">"You changed something"</span>
       <span class="note">
         "Week of {calendar.day(@shown_week)}. Waits run from the first application, and count everyone still waiting or decided in the past quarter."
       </span>
@@ -76,6 +77,9 @@ view Chart(label: Str, yours: List<F64>, alone: List<F64>) {
     for week in [handover, handover + 52] {
       <line class="grid" x1={x_of(week)} x2={x_of(week)} y1={plot_top} y2={plot_bottom + 4.0}/>
       <text class="year" x={x_of(week)} y={height - 2.0}>{calendar.short_month(week)}</text>
+    }
+    for week in Set.of(session.term.log.map(entry => entry.week)) {
+      <path class="change" d="M {x_of(week).to_fixed(1)} {plot_bottom - 6.0} l 3.5 6 h -7 z"/>
     }
     <polyline class="alone" points={points(alone, @top)}/>
     <polyline class="yours" points={points(yours, @top)}/>

@@ -31,3 +31,11 @@ test "pointing at a week to come shows where the office is heading, until the po
   tab.hover(css("h1"))
   expect figures(tab) == expected_figures(term_after(0))
 }
+
+test "a chart marks each week in which the manager changed something" {
+  tab = open_tab("/")
+  run_months(tab, 1)
+  tab.click("Careful")
+  tab.click("Oldest case")
+  expect tab.attribute(css("[data-measure=repeats] .change"), "d") == "M 83.7 78 l 3.5 6 h -7 z"
+}

@@ -21,6 +21,8 @@ h1 { flex: 1; margin: 0; font-size: 1.45rem; white-space: nowrap; }
 .play { min-width: 5.6rem; }
 
 @media (max-width: 900px) {
+  /* The title scrolls away, and the clock and the buttons stay. */
+  .top-bar { top: -2.1rem; }
   h1 { flex-basis: 100%; font-size: 1.1rem; }
   .clock { flex: 1; }
 }
