@@ -1,7 +1,7 @@
 .briefing { display: grid; grid-template-columns: minmax(0, 1fr) 19.5rem; gap: 0.5rem var(--gap-between); align-items: center; }
 .briefing > div { padding-inline: 0.2rem; }
 
-header { display: flex; align-items: center; gap: 0.5rem; }
+header { display: flex; flex-wrap: wrap; align-items: center; column-gap: 0.5rem; }
 h2 { font-size: 1.3rem; }
 h3 { margin: 0; color: var(--muted-foreground); font: 600 0.78rem var(--font-sans); }
 p { max-width: 56rem; margin: 0; font-size: 0.92rem; line-height: 1.4; }

@@ -5,11 +5,14 @@ import ../rules/calendar { last_week, month }
 import ../rules/scenario { Scenario }
 import ../rules/targets { Target }
 import ../session
+import ./explanation { Explanation }
 
 pub view Briefing() {
   <section class="briefing" aria-label="Briefing">
     <div>
-      <header><h2>{session.scenario.title}</h2><OfficeMenu class="ghost small"/></header>
+      <header>
+        <h2>{session.scenario.title}</h2><OfficeMenu class="ghost small"/><Explanation/>
+      </header>
       <p>
         "You have two years to run this disability benefits office. {session.scenario.briefing()}"
       </p>

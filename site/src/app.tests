@@ -1,0 +1,31 @@
+import test_tabs { css, open_tab }
+import ./views/reading { run_months }
+
+with test_tabs
+
+test "the page explains itself" {
+  tab = open_tab("/")
+  tab.click("How it works")
+  expect tab.has_text(css("dialog"), "lasts 10 weeks, and a specialist's report takes 12 to arrive")
+  tab.click("Back to the office")
+  expect tab.count(css("dialog")) == 0
+}
+
+test "it fits a phone and a tablet, from the first day to the last" {
+  set_time_limit(120s)
+  tab = open_tab("/")
+  tab.resize(each(360, 820), 740)
+  expect not tab.overflows_horizontally(css("html"))
+  tab.click("Open case 996, Callum Zielinski")
+  expect not tab.overflows_horizontally(css("dialog"))
+  tab.click("Close")
+  run_months(tab, 24)
+  tab.click("All cases")
+  expect not tab.overflows_horizontally(css("html"))
+}
+
+test "clicking about at random breaks nothing" {
+  set_time_limit(120s)
+  tab = open_tab("/")
+  expect tab.run_random_steps(120) succeeds
+}
