@@ -1,14 +1,16 @@
-import test_tabs { css, open_tab }
+import test_tabs { css, open_tab, wait }
 import ./views/reading { run_months }
 
 with test_tabs
 
-test "the page explains itself" {
+test "the page explains itself, and stops the clock to do it" {
   tab = open_tab("/")
+  tab.click("Play")
   tab.click("How it works")
   expect tab.has_text(css("dialog"), "lasts 10 weeks, and a specialist's report takes 12 to arrive")
+  wait(5s)
   tab.click("Back to the office")
-  expect tab.count(css("dialog")) == 0
+  expect tab.count(css("dialog")) == 0 and tab.is_visible("104 weeks left")
 }
 
 test "it fits a phone and a tablet, from the first day to the last" {

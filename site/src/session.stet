@@ -98,6 +98,8 @@ pub fn open_case(id: Int) {
   @opened_id = id
 }
 
+pub fn pause() { @is_playing = false }
+
 pub fn close_case() { @opened_id = none }
 
 pub fn toggle_playing() { @is_playing = not @is_playing and not @term.is_over() }

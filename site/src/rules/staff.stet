@@ -1,11 +1,11 @@
 // Who works at each desk, and how much each desk gets through in a week.
 import ./verdict { Pace }
 
-pub table Desk | label: Str    | tasks: Str {
-  requests     | "Requests"    | "requests"
-  assessments  | "Assessments" | "assessments"
-  decisions    | "Decisions"   | "decisions"
-  appeals      | "Appeals"     | "appeals"
+pub table Desk | label: Str {
+  requests     | "Requests"
+  assessments  | "Assessments"
+  decisions    | "Decisions"
+  appeals      | "Appeals"
 }
 
 pub const recruit_posts = 3

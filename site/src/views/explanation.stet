@@ -2,11 +2,17 @@
 import icons { Icon }
 import widgets/dialog
 import ../rules/evidence { Kind }
+import ../session
 
 pub view Explanation() {
   var is_open = false
 
-  <button class="ghost small" on.click={@is_open = true}>
+  fn open() {
+    session.pause()
+    @is_open = true
+  }
+
+  <button class="ghost small" on.click={open()}>
     <Icon name={icons.info}/>"How it works"
   </button>
   if @is_open {

@@ -13,7 +13,7 @@ pub view Floor() {
   live reading = session.term.reading(session.week)
 
   <header>
-    <h2>"Everyone who's waiting "<small>"Pick a dot to open its case"</small></h2>
+    <h2>"Everyone who's waiting "<small>"Pick a dot"</small></h2>
     <ul class="legend">
       for mark in Mark.all {
         <li class={mark.name}>
