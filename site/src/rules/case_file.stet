@@ -100,6 +100,11 @@ pub fn Case.decide(edit self, week: Int, pace: Pace) -> Decision? {
   claim if result is none { identical(self, old self) }
   claim if result is some(made) { made.week == week and @decisions == old @decisions + [made] }
 
+  // A case whose evidence expired along the way gets no less care than any other.
+  claim if result is some(made) {
+    made.review == [Review.first(pace), :appeal, :final_appeal][min(@appeals.size, 2)]
+  }
+
   if not @is_ready(week) { return none }
   review: Review = match @appeals.size {
     0 => :first(pace)
