@@ -48,7 +48,7 @@ fn about_order(played: Term, warnings: Int) -> Advice? {
   }
 
   Advice {
-    text: "{warnings} people are about to need everything again, while newer cases are worked on.",
+    text: "{warnings} people are about to need everything again. The order of work takes no account of that.",
     suggestion: Suggestion {
       label: "Put the nearest expiry first",
       move: :set_order(:nearest_expiry),

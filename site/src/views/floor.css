@@ -26,13 +26,13 @@ svg { display: block; width: 100%; min-width: 44rem; }
 .loop.idle path { opacity: 0.3; }
 .pipe { fill: none; stroke: var(--tone); }
 .arrow { fill: var(--tone); }
-.flow { fill: none; stroke: var(--card); stroke-dasharray: 1 17; stroke-linecap: round; }
+.drift { fill: none; stroke: var(--card); stroke-dasharray: 1 17; stroke-linecap: round; }
 
 @media (prefers-reduced-motion: no-preference) {
-  .dot { transition: translate 420ms ease-in-out; }
-  .playing .flow { animation: flow 600ms linear infinite; }
+  .sliding .dot { transition: translate 420ms ease-in-out; }
+  .playing .drift { animation: drift 600ms linear infinite; }
 }
 
-@keyframes flow {
+@keyframes drift {
   to { stroke-dashoffset: -18; }
 }

@@ -9,6 +9,9 @@ const loop_level = 32.0
 const pile_top = 68.0
 const ground = pile_top + pile_height + 2.0
 
+// With more dots than this, sliding them all makes the page stutter.
+const most_to_slide = 600
+
 pub view Floor() {
   live reading = session.term.reading(session.week)
 
@@ -39,10 +42,12 @@ pub view Floor() {
         label="{@reading.appeals.with_noun("refusal", "refusals")} came back"
       />
       for station in Station.all { <Bay station={station}/> }
-      <g aria-hidden="true">
+      // The list of all cases opens the same people by keyboard.
+      <g aria-hidden="true" class.sliding={session.spots.size <= most_to_slide}>
         for dot in piles.stack(session.spots) {
           <circle
             class="dot {dot.mark.name}"
+            role="presentation"
             data-case={dot.id}
             on.click={session.open_case(dot.id)}
             r={dot.radius}
@@ -85,7 +90,7 @@ view Loop(tone: HtmlName, from: F64, to: F64, share: F64, label: Str) {
 
   <g class="loop {tone}" class.idle={share == 0.0}>
     <path class="pipe" d={@route} style.stroke-width="{@thickness}px"/>
-    <path class="flow" d={@route} style.stroke-width="{@thickness / 3.0}px"/>
+    <path class="drift" d={@route} style.stroke-width="{@thickness / 3.0}px"/>
     <path class="arrow" d="M {to} {@tip} l {-@wing} -11 h {2.0 * @wing} z"/>
     <text x={(from + to) / 2.0} y="17">{label}</text>
   </g>
