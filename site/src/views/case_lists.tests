@@ -37,3 +37,31 @@ test "the list of all cases begins with the longest wait, and can be searched" {
   wait(1s)
   expect first_row(tab) == ["Callum Zielinski 996", "Open: requests", "24", "1", "0"]
 }
+
+test "the list of all cases has those decided in the past quarter too" {
+  tab = open_tab("/")
+  tab.click("All cases")
+  played = term_after(0)
+  cases = played.office.cases
+  recent =
+    cases.filter(case => case.standing_decision() is some(last) and last.week >= played.week() - 13)
+  expect tab.is_visible("1–10 of {cases.count(case => case.is_open()) + recent.size}")
+
+  awarded = recent.last_where(case => case.decisions[0].outcome == :awarded) else panic("one was")
+  tab.type(css("input[type=search]"), "{awarded.applicant.name} {awarded.id}")
+  wait(1s)
+  expect first_row(tab)[1..3] == ["Awarded", "{awarded.decisions[0].week - awarded.applied}"]
+}
+
+test "the last page of warnings has the cases that moving up can't save" {
+  tab = open_tab("/")
+  tab.click(css("#cases button", text: "15"))
+  expect tab.texts(css("tbody td:nth-child(5)")) == List.filled(7, "0")
+}
+
+test "an office that's coping has no warnings, and says so" {
+  tab = open_tab("/")
+  tab.click("Change office")
+  tab.click("The surge")
+  expect tab.is_visible("Nobody is about to lose everything.")
+}

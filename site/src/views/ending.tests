@@ -1,7 +1,7 @@
 import test_tabs { css, open_tab }
 import ../rules/calendar { handover, last_week }
 import ../rules/term { Term }
-import ./reading { add_staff, repeat_weeks, run_months, term_after }
+import ./reading { add_staff, figures, repeat_weeks, run_months, term_after }
 
 with test_tabs
 
@@ -46,6 +46,7 @@ test "a term that goes well ends with its totals, and can be tried again" {
     "waited {(alone[0] - yours[0]).with_commas()} years less than",
   )
 
+  expect tab.has_text(css(".summary"), "the {figures(tab)[2]} who are still waiting")
   tab.click("Try again")
   expect tab.is_visible("104 weeks left") and tab.is_checked("First in the tray")
 }

@@ -39,3 +39,12 @@ test "a chart marks each week in which the manager changed something" {
   tab.click("Oldest case")
   expect tab.attribute(css("[data-measure=repeats] .change"), "d") == "M 83.7 78 l 3.5 6 h -7 z"
 }
+
+test "the dashed line runs to the end of the term" {
+  tab = open_tab("/")
+  drawn = tab.attribute(css("[data-measure=still_waiting] polyline.alone"), "points") else ""
+
+  // It ends at 1,013 of 1,500.
+  expect expected_figures(term_after(104))[2] == "1,013"
+  expect drawn.words().list().size == 131 and drawn.ends_with(" 256.0,31.3 ")
+}

@@ -34,3 +34,11 @@ test "the loops say how much came back in the past quarter" {
     "{appeals} refusals came back",
   ]
 }
+
+test "a loop is as thick as the work that it brings back" {
+  tab = open_tab("/")
+
+  // From 1.5 pixels, they grow by 13 for 900 repeats or 120 appeals. There were 399 and 23.
+  expect tab.attribute(css(".repeated .pipe"), "style")?.contains(": 7.26") == some(true)
+  expect tab.attribute(css(".on_appeal .pipe"), "style")?.contains(": 3.99") == some(true)
+}

@@ -41,3 +41,8 @@ test "every dot has a place of its own inside its pile" {
   expect Set.of(dots.map(dot => "{dot.x} {dot.height}")).size == count
   expect dots.all(dot => 414.0 < dot.x < 586.0 and 0.0 < dot.height < pile_height)
 }
+
+test "each dot is over its own station" {
+  dots = stack(Station.all.map(station => Spot { id: Int(station), station, mark: :fresh }))
+  expect dots.map(dot => (dot.x / station_width).floor()) == [0.0, 1.0, 2.0, 3.0, 4.0]
+}
