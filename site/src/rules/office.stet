@@ -38,6 +38,13 @@ pub fn Office.pass_week(edit self, demand: Int) {
   claim @week == old @week + 1
   claim keeps_clocks(old @cases, @cases)
 
+  // An open case is closed by a new decision, and in no other way.
+  claim every id, before in old @cases {
+    if before.is_open() and not @cases[id].is_open() {
+      @cases[id].decisions.size > before.decisions.size
+    }
+  }
+
   // No decision is backdated to a week in which its evidence was still good.
   claim every id, case in @cases {
     every decision in case.decisions {
