@@ -31,6 +31,20 @@ pub type Case {
   }
   // Decisions and appeals take turns, so only a decision can close a case.
   claim @appeals.size <= @decisions.size <= @appeals.size + 1
+  // Whatever is done to a case, its clock isn't moved and its record is only added to.
+  claim every method { carries_on(old self, self) }
+
+// Whether `after` is the same person's case as `before`, with the same first application, and with
+// every decision and appeal that it had.
+pub spec fn carries_on(before: Case, after: Case) -> Bool {
+  after.id == before.id
+    and after.applicant == before.applicant
+    and after.applied == before.applied
+    and before.decisions.size <= after.decisions.size
+    and (every i, decision in before.decisions { after.decisions[i] == decision })
+    and before.appeals.size <= after.appeals.size
+    and (every i, week in before.appeals { after.appeals[i] == week })
+}
 
 // This says what "current" means apart from the code that tests for it.
 spec fn was_current(need: Need, week: Int) -> Bool {
@@ -46,7 +60,8 @@ fn required(applicant: Applicant) -> List<Kind> {
 }
 
 pub fn Case.new(id: Int, applicant: Applicant, week: Int) -> Case {
-  claim result.applied == week and result.is_open()
+  claim result.id == id and result.applicant == applicant and result.applied == week
+  claim result.decisions.is_empty() and result.is_open()
 
   Case { id, applicant, applied: week, needs: required(applicant).map(kind => Need { kind }) }
 }
@@ -130,4 +145,8 @@ pub fn Case.appeal(edit self, week: Int) {
   @appeals.push(week)
 }
 
-pub fn Case.set_moved_up(edit self, is_moved_up: Bool) { @is_moved_up = is_moved_up and @is_open() }
+pub fn Case.set_moved_up(edit self, is_moved_up: Bool) {
+  claim identical(self, Case { ..old self, is_moved_up: is_moved_up and old @is_open() })
+
+  @is_moved_up = is_moved_up and @is_open()
+}

@@ -1,5 +1,5 @@
 // The whole office, and what happens in it from one week to the next.
-import ./case_file { Case }
+import ./case_file { Case, carries_on }
 import ./planner
 import ./policy { Policy }
 import ./staff { Desk, Staff }
@@ -22,6 +22,9 @@ pub type Office {
   world: World,
   post: List<Letter> = [],
 }
+  claim every id, case in @cases { case.id == id and case.applied <= @week }
+  // Whatever the office does, it keeps every case, with its clock and its record.
+  claim every method { keeps_cases(old @cases, @cases) }
 
 pub fn Office.new(world: World, take staff: Staff, policy: Policy) -> Office {
   Office { world, staff, policy }
@@ -36,7 +39,12 @@ pub fn Office.set_moved_up(edit self, id: Int, is_moved_up: Bool) {
 // Works this week, and opens the next. `demand` is how many people apply in a usual week.
 pub fn Office.pass_week(edit self, demand: Int) {
   claim @week == old @week + 1
-  claim keeps_clocks(old @cases, @cases)
+
+  // Everyone who applies gets a case, and its clock starts in the week that they came.
+  claim @cases.size == old @cases.size + max(@world.arrivals(@week, demand), 0)
+  claim every id in old @cases.size..@cases.size {
+    @cases[id].applied == @week and @cases[id].decisions.is_empty()
+  }
 
   // An open case is closed by a new decision, and in no other way.
   claim every id, before in old @cases {
@@ -61,10 +69,9 @@ pub fn Office.pass_week(edit self, demand: Int) {
   @raise_requests()
 }
 
-// No case is dropped, and none has its first application moved.
-spec fn keeps_clocks(before: [Case], after: [Case]) -> Bool {
-  before.size <= after.size
-    and every id in 0..before.size { after[id].applied == before[id].applied }
+// No case is dropped, and none has its first application moved or its record rewritten.
+pub spec fn keeps_cases(before: [Case], after: [Case]) -> Bool {
+  before.size <= after.size and every id in 0..before.size { carries_on(before[id], after[id]) }
 }
 
 fn Office.work(edit self) {

@@ -1,6 +1,6 @@
 // A manager's two years in one office: what they did, and what the figures were each week.
 import ./calendar { handover, last_week }
-import ./office { Office }
+import ./office { Office, keeps_cases }
 import ./policy { Order, Timing }
 import ./report { Report, quarter }
 import ./scenario { Scenario }
@@ -28,6 +28,8 @@ pub type Term {
   // One for each week from `first_reading` on, each of which looks back a quarter.
   pub readonly readings: List<Report> = [],
 }
+  // Neither time nor any move of the manager's drops a case or moves its clock.
+  claim every method { keeps_cases(old @office.cases, @office.cases) }
 
 // The office on the day of the handover.
 pub fn Term.new(scenario: Scenario) -> Term {
@@ -57,6 +59,12 @@ pub fn Term.run_until(edit self, week: Int) {
 
 // A move that can't be made, or would change nothing, isn't logged.
 pub fn Term.make(edit self, move: Move) {
+  // No move opens a case or closes one, or changes anyone's wait.
+  claim @office.week == old @office.week and @office.cases.size == old @office.cases.size
+  claim every id, before in old @office.cases {
+    @office.cases[id].decisions == before.decisions and @office.cases[id].appeals == before.appeals
+  }
+
   if not @allows(move) { return }
   match move {
     :set_timing(timing) => @office.policy.timing = timing

@@ -45,6 +45,24 @@ test "a move that changes nothing isn't logged, and nor is one after the end" {
   expect term.log.is_empty() and term.week() == last_week
 }
 
+test "moving every case up and back again leaves the office as it was" {
+  start = Term(:clearance_drive)
+  var term = copy start
+  for is_moved_up in [true, false] {
+    for case in start.office.cases { term.make(:set_moved_up(case.id, is_moved_up)) }
+  }
+
+  expect term.log.size == 2 * start.office.cases.count(case => case.is_open())
+  expect term.office == start.office
+}
+
+test "the same people apply in the same weeks under every order of work" {
+  alone = played(:surge, []).office.cases
+  ordered = played(:surge, [:set_order(each(Order.all))]).office.cases
+  expect ordered.map(case => (case.applicant, case.applied))
+    == alone.map(case => (case.applicant, case.applied))
+}
+
 test "replaying the log gives back the same office" (steps: List<(Move, Bool)>) {
   var term = Term(:surge)
   var replayed = copy term
