@@ -31,6 +31,15 @@ pub type Case {
   }
   // Decisions and appeals take turns, so only a decision can close a case.
   claim @appeals.size <= @decisions.size <= @appeals.size + 1
+  // The first is a first review, the second an appeal, and the third the final appeal.
+  claim every i, decision in @decisions {
+    match decision.review {
+      :first(_) => i == 0
+      :appeal => i == 1
+      :final_appeal => i == 2
+    }
+  }
+  claim @appeals.size <= max_appeals
   // Whatever is done to a case, its clock isn't moved and its record is only added to.
   claim every method { carries_on(old self, self) }
 

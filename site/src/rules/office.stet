@@ -4,7 +4,7 @@ import ./planner
 import ./policy { Policy }
 import ./staff { Desk, Staff }
 import ./trays { Task, Trays }
-import ./verdict { Pace }
+import ./verdict { Pace, Review, judge }
 import ./world { World }
 
 type Contents = evidence(need: Size) | appeal
@@ -46,6 +46,9 @@ pub fn Office.pass_week(edit self, demand: Int) {
     @cases[id].applied == @week and @cases[id].decisions.is_empty()
   }
 
+  // The office never changes its own instructions, and reviews every case at the pace they set.
+  claim @policy == old @policy and reviews_at(@policy.pace, old @cases, @cases)
+
   // An open case is closed by a new decision, and in no other way.
   claim every id, before in old @cases {
     if before.is_open() and not @cases[id].is_open() {
@@ -74,7 +77,27 @@ pub spec fn keeps_cases(before: [Case], after: [Case]) -> Bool {
   before.size <= after.size and every id in 0..before.size { carries_on(before[id], after[id]) }
 }
 
+// Every first decision that's in `after`, and wasn't in `before`, was made at that pace. So it came
+// out as it would for anyone with the same merits, however long they'd waited.
+pub spec fn reviews_at(pace: Pace, before: [Case], after: [Case]) -> Bool {
+  every id, case in after {
+    was_undecided = id >= before.size or before[id].decisions.is_empty()
+    if was_undecided and case.decisions.first() is some(made) {
+      made.review == Review.first(pace)
+        and made.outcome == judge(case.applicant.merits, :first(pace))
+    }
+  }
+}
+
+spec fn decides_nothing(before: [Case], after: [Case]) -> Bool {
+  every id, case in after {
+    case.decisions.size == if id < before.size { before[id].decisions.size } else { 0 }
+  }
+}
+
 fn Office.work(edit self) {
+  claim @cases.size == old @cases.size and reviews_at(@policy.pace, old @cases, @cases)
+
   trays = @trays()
   for desk in Desk.all {
     for task in trays.at(desk).this_week() {
@@ -98,6 +121,8 @@ fn Office.decide(edit self, id: Size) {
 }
 
 fn Office.open_post(edit self) {
+  claim decides_nothing(old @cases, @cases)
+
   now = @week
   for letter in @post.filter(letter => letter.due <= now) {
     match letter.contents {
@@ -110,6 +135,8 @@ fn Office.open_post(edit self) {
 }
 
 fn Office.take_applications(edit self, demand: Int) {
+  claim decides_nothing(old @cases, @cases)
+
   for _ in 0..@world.arrivals(@week, demand) {
     id = @cases.size
     @cases.push(Case(id, @world.applicant(id), @week))
@@ -117,6 +144,8 @@ fn Office.take_applications(edit self, demand: Int) {
 }
 
 fn Office.raise_requests(edit self) {
+  claim decides_nothing(old @cases, @cases)
+
   trays = @trays()
   for id in 0..@cases.size {
     if not @cases[id].is_open() { continue }

@@ -33,6 +33,18 @@ test "everyone gets the same decisions, however much of their evidence the offic
   expect outcomes(slow) == outcomes(quick)
 }
 
+test "moving cases up changes nobody's decisions, at any pace" {
+  policy = Policy { pace: each(Pace.all) }
+  var hurried = Office(World { seed: 1 }, Staff(short_handed), policy)
+  for week in 0..200 {
+    for id in 0..hurried.cases.size by 2 { hurried.set_moved_up(id, true) }
+    hurried.pass_week(if week < 26 { 9 } else { -3 })
+  }
+
+  expect hurried.cases.all(case => case.decisions[0].review == :first(policy.pace))
+  expect outcomes(hurried) == outcomes(run(ample, policy, 200))
+}
+
 test "timing the requests saves most of the repeats" {
   at_once = run(short_handed, Policy {}, 120)
   timed = run(short_handed, Policy { timing: :together }, 120)

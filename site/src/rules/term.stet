@@ -1,7 +1,7 @@
 // A manager's two years in one office: what they did, and what the figures were each week.
 import ./calendar { handover, last_week }
-import ./office { Office, keeps_cases }
-import ./policy { Order, Timing }
+import ./office { Office, keeps_cases, reviews_at }
+import ./policy { Order, Policy, Timing }
 import ./report { Report, quarter }
 import ./scenario { Scenario }
 import ./staff { Desk, Staff }
@@ -50,6 +50,10 @@ pub fn Term.totals(self) -> Report { Report(@office.cases, handover, @week()) }
 
 // It stops at the end of the term, if that comes first.
 pub fn Term.run_until(edit self, week: Int) {
+  claim @office.week == max(old @office.week, min(week, last_week))
+  claim @office.policy == old @office.policy
+  claim reviews_at(old @office.policy.pace, old @office.cases, @office.cases)
+
   while @week() < week and not @is_over() {
     @office.pass_week(@scenario.demand(@week()))
     now = @week()
@@ -63,6 +67,18 @@ pub fn Term.make(edit self, move: Move) {
   claim @office.week == old @office.week and @office.cases.size == old @office.cases.size
   claim every id, before in old @office.cases {
     @office.cases[id].decisions == before.decisions and @office.cases[id].appeals == before.appeals
+  }
+
+  // The instructions are the ones that the manager last gave.
+  claim @office.policy == if old @is_over() {
+    old @office.policy
+  } else {
+    match move {
+      :set_timing(timing) => Policy { ..old @office.policy, timing }
+      :set_order(order) => Policy { ..old @office.policy, order }
+      :set_pace(pace) => Policy { ..old @office.policy, pace }
+      else => old @office.policy
+    }
   }
 
   if not @allows(move) { return }
