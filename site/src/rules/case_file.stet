@@ -143,6 +143,13 @@ pub fn Case.decide(edit self, week: Int, pace: Pace) -> Decision? {
 }
 
 pub fn Case.can_appeal(self) -> Bool {
+  // Any refusal can be appealed, but for that of the final appeal.
+  claim result
+    == (not @is_open()
+      and @decisions.last() is some(last)
+      and last.outcome == :refused
+      and last.review != :final_appeal)
+
   @standing_decision()?.outcome == some(Outcome.refused) and @appeals.size < max_appeals
 }
 

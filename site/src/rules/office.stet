@@ -23,6 +23,14 @@ pub type Office {
   post: List<Letter> = [],
 }
   claim every id, case in @cases { case.id == id and case.applied <= @week }
+  // Every appeal that's still to come is in the post.
+  claim every id, case in @cases {
+    if appeal_week(@world, case) is some(due) {
+      any letter in @post {
+        letter.case == id and letter.contents == :appeal and letter.due == due
+      }
+    }
+  }
   // Whatever the office does, it keeps every case, with its clock and its record.
   claim every method { keeps_cases(old @cases, @cases) }
 
@@ -55,6 +63,9 @@ pub fn Office.pass_week(edit self, demand: Int) {
       @cases[id].decisions.size > before.decisions.size
     }
   }
+
+  // An appeal reopens its case as soon as it's due, so no wait is hidden by losing one.
+  claim lodges_appeals(@world, @week, old @cases, @cases)
 
   // No decision is backdated to a week in which its evidence was still good.
   claim every id, case in @cases {
@@ -89,14 +100,42 @@ pub spec fn reviews_at(pace: Pace, before: [Case], after: [Case]) -> Bool {
   }
 }
 
-spec fn decides_nothing(before: [Case], after: [Case]) -> Bool {
-  every id, case in after {
-    case.decisions.size == if id < before.size { before[id].decisions.size } else { 0 }
+// The week in which the refusal that stands will come back as an appeal, if it's going to.
+spec fn appeal_week(world: World, case: Case) -> Int? {
+  weeks = try world.weeks_until_appeal(case)
+  case.decisions[case.decisions.size - 1].week + weeks
+}
+
+// Every appeal that was due by that week has reopened its case.
+spec fn lodges_appeals(world: World, week: Int, before: [Case], after: [Case]) -> Bool {
+  before.size <= after.size and every id, case in before {
+    if appeal_week(world, case) is some(due) and due <= week {
+      after[id].is_open() and after[id].appeals == case.appeals + [week]
+    }
+  }
+}
+
+// No case has been added, decided or appealed.
+pub spec fn same_records(before: [Case], after: [Case]) -> Bool {
+  before.size == after.size and every id, case in before {
+    after[id].decisions == case.decisions and after[id].appeals == case.appeals
+  }
+}
+
+// Any change to a case's record is one decision on an open case, made in that week at that pace.
+spec fn only_decides(week: Int, pace: Pace, before: [Case], after: [Case]) -> Bool {
+  before.size == after.size and every id, earlier in before {
+    (later, count) = (after[id], earlier.decisions.size)
+    later.appeals == earlier.appeals
+      and if later.decisions.size > count {
+        made = later.decisions[count]
+        earlier.is_open() and made.week == week and (count > 0 or made.review == Review.first(pace))
+      }
   }
 }
 
 fn Office.work(edit self) {
-  claim @cases.size == old @cases.size and reviews_at(@policy.pace, old @cases, @cases)
+  claim only_decides(@week, @policy.pace, old @cases, @cases)
 
   trays = @trays()
   for desk in Desk.all {
@@ -107,6 +146,8 @@ fn Office.work(edit self) {
 }
 
 fn Office.send_request(edit self, id: Size, need: Size) {
+  claim same_records(old @cases, @cases)
+
   @cases[id].send_request(need, @week)
   asked = @cases[id].needs[need]
   due = @week + @world.delivery_weeks(id, asked.kind, asked.deliveries.size)
@@ -114,6 +155,8 @@ fn Office.send_request(edit self, id: Size, need: Size) {
 }
 
 fn Office.decide(edit self, id: Size) {
+  claim only_decides(@week, @policy.pace, old @cases, @cases)
+
   _ = @cases[id].decide(@week, @policy.pace) else panic("only a ready case is put up for decision")
   if @world.weeks_until_appeal(@cases[id]) is some(weeks) {
     @post.push(Letter { due: @week + weeks, case: id, contents: :appeal })
@@ -121,10 +164,26 @@ fn Office.decide(edit self, id: Size) {
 }
 
 fn Office.open_post(edit self) {
-  claim decides_nothing(old @cases, @cases)
+  claim @cases.size == old @cases.size
+  claim every id, before in old @cases { @cases[id].decisions == before.decisions }
+  claim lodges_appeals(@world, @week, old @cases, @cases)
 
   now = @week
-  for letter in @post.filter(letter => letter.due <= now) {
+  arrived = @post.filter(letter => letter.due <= now)
+  for at, letter in arrived {
+    invariant @cases.size == old @cases.size
+    invariant every id, before in old @cases {
+      case = @cases[id]
+      carries_on(before, case)
+        and case.decisions == before.decisions
+        and (case.appeals == before.appeals
+          or case.is_open() and case.appeals == before.appeals + [now])
+    }
+
+    invariant every opened in arrived[..at] {
+      if opened.contents == :appeal { opened.case < @cases.size and @cases[opened.case].is_open() }
+    }
+
     match letter.contents {
       :evidence(need) => @cases[letter.case].receive(need, now)
       :appeal => @cases[letter.case].appeal(now)
@@ -135,7 +194,14 @@ fn Office.open_post(edit self) {
 }
 
 fn Office.take_applications(edit self, demand: Int) {
-  claim decides_nothing(old @cases, @cases)
+  claim @cases.size == old @cases.size + max(@world.arrivals(@week, demand), 0)
+  claim every id, case in @cases {
+    if id < old @cases.size {
+      identical(case, (old @cases)[id])
+    } else {
+      case.applied == @week and case.decisions.is_empty()
+    }
+  }
 
   for _ in 0..@world.arrivals(@week, demand) {
     id = @cases.size
@@ -144,7 +210,7 @@ fn Office.take_applications(edit self, demand: Int) {
 }
 
 fn Office.raise_requests(edit self) {
-  claim decides_nothing(old @cases, @cases)
+  claim same_records(old @cases, @cases)
 
   trays = @trays()
   for id in 0..@cases.size {

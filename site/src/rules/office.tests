@@ -64,6 +64,20 @@ test "rushed decisions come back as appeals" {
     > 3 * careful.cases.sum(case => case.appeals.size)
 }
 
+test "at every pace, four in five wrong refusals come back, within three to seven weeks" {
+  var office = Office(World { seed: 3 }, Staff(ample), Policy { pace: each(Pace.all) })
+  for week in 0..110 {
+    office.pass_week(if week < 80 { 45 } else { -3 })
+  }
+
+  refused = office.cases.filter(
+    case => case.applicant.merits.is_eligible and case.decisions.first()?.outcome == some(:refused)
+  )
+  gaps = refused.filter_map(case => (try case.appeals.first()) - case.decisions[0].week)
+  expect refused.size > 100 and 75 <= gaps.size * 100 / refused.size < 85
+  expect gaps.min() == 3 and gaps.max() == 7
+}
+
 test "with no queues, a timed case asks for the doctor first and the assessment last" {
   office = run(ample, Policy { timing: :together }, 20)
   case = office.cases.first_where(case => not case.applicant.needs_specialist) else panic("none")

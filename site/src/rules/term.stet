@@ -1,6 +1,6 @@
 // A manager's two years in one office: what they did, and what the figures were each week.
 import ./calendar { handover, last_week }
-import ./office { Office, keeps_cases, reviews_at }
+import ./office { Office, keeps_cases, reviews_at, same_records }
 import ./policy { Order, Policy, Timing }
 import ./report { Report, quarter }
 import ./scenario { Scenario }
@@ -64,22 +64,20 @@ pub fn Term.run_until(edit self, week: Int) {
 // A move that can't be made, or would change nothing, isn't logged.
 pub fn Term.make(edit self, move: Move) {
   // No move opens a case or closes one, or changes anyone's wait.
-  claim @office.week == old @office.week and @office.cases.size == old @office.cases.size
-  claim every id, before in old @office.cases {
-    @office.cases[id].decisions == before.decisions and @office.cases[id].appeals == before.appeals
-  }
+  claim @office.week == old @office.week and same_records(old @office.cases, @office.cases)
 
   // The instructions are the ones that the manager last gave.
-  claim @office.policy == if old @is_over() {
-    old @office.policy
-  } else {
-    match move {
-      :set_timing(timing) => Policy { ..old @office.policy, timing }
-      :set_order(order) => Policy { ..old @office.policy, order }
-      :set_pace(pace) => Policy { ..old @office.policy, pace }
-      else => old @office.policy
+  claim @office.policy
+    == if old @is_over() {
+      old @office.policy
+    } else {
+      match move {
+        :set_timing(timing) => Policy { ..old @office.policy, timing }
+        :set_order(order) => Policy { ..old @office.policy, order }
+        :set_pace(pace) => Policy { ..old @office.policy, pace }
+        else => old @office.policy
+      }
     }
-  }
 
   if not @allows(move) { return }
   match move {

@@ -52,10 +52,19 @@ pub fn World.delivery_weeks(self, id: Int, kind: Kind, attempt: Int) -> Int {
 // The weeks until a refusal comes back as an appeal, if it does. Most people who were wrongly
 // refused appeal, but not all of them.
 pub fn World.weeks_until_appeal(self, case: Case) -> Int? {
+  claim if result is some(weeks) { case.can_appeal() and 3 <= weeks <= 7 }
+
   if not case.can_appeal() { return none }
   var dice = @dice(:appeal, case.id, case.appeals.size)
   odds = if case.applicant.merits.is_eligible { 0.8 } else { 0.15 }
   if dice.chance(odds) { dice.between(3, 7) } else { none }
+}
+
+// How the office handled a case has no bearing on whether the person appeals, or when.
+pub proof fn appeals_ignore_the_office(world: World, one: Case, other: Case) {
+  require one.id == other.id and one.applicant == other.applicant
+  require one.can_appeal() and other.can_appeal() and one.appeals.size == other.appeals.size
+  claim world.weeks_until_appeal(one) == world.weeks_until_appeal(other)
 }
 
 test "nothing comes in the week that it's sent for" (seed: Int, id: u16, kind: Kind, attempt: u8) {
