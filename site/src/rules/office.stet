@@ -1,6 +1,6 @@
 // The whole office, and what happens in it from one week to the next.
 import ./case_file { Case, carries_on }
-import ./planner
+import ./planner { follows_plan }
 import ./policy { Policy }
 import ./staff { Desk, Staff }
 import ./trays { Task, Trays }
@@ -212,11 +212,28 @@ fn Office.take_applications(edit self, demand: Int) {
 fn Office.raise_requests(edit self) {
   claim same_records(old @cases, @cases)
 
+  // Each open case follows its plan, made for the timing that's set and the trays as they stand.
+  claim every id, before in old @cases {
+    if before.is_open()
+        and planner.plan(before, @policy.timing, old @trays(), @week) returns planned {
+      follows_plan(before, @cases[id], planned, @week)
+    }
+  }
+
   trays = @trays()
   for id in 0..@cases.size {
-    if not @cases[id].is_open() { continue }
-    for need, week in planner.plan(@cases[id], @policy.timing, trays, @week) {
-      if week == some(@week) { @cases[id].raise_request(need, @week) }
+    invariant same_records(old @cases, @cases) and keeps_cases(old @cases, @cases)
+    invariant every later in id..@cases.size { identical(@cases[later], (old @cases)[later]) }
+    invariant every done, before in old @cases {
+      if done < id
+          and before.is_open()
+          and planner.plan(before, @policy.timing, trays, @week) returns planned {
+        follows_plan(before, @cases[done], planned, @week)
+      }
+    }
+
+    if @cases[id].is_open() {
+      planner.raise_due(edit @cases[id], @policy.timing, trays, @week)
     }
   }
 }

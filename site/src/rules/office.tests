@@ -84,6 +84,20 @@ test "with no queues, a timed case asks for the doctor first and the assessment 
   expect case.needs.map(need => need.deliveries[0].raised - case.applied) == [4, 4, 0, 5]
 }
 
+// This is once the tray is the slower of the two. While it's growing, the report comes early.
+test "behind a long tray, the doctor's report is timed for the very week of the assessment" {
+  var timed = 0
+  for case in run(short_handed, Policy { timing: :together }, 120).cases {
+    if case.applicant.needs_specialist { continue }
+    (report, assessment) = (case.needs[2].deliveries[0], case.needs[3].deliveries[0])
+    if report.raised <= assessment.raised { continue }
+    expect report.raised + 6 == assessment.received
+    timed += 1
+  }
+
+  expect timed > 50
+}
+
 test "each week's decisions are dated that week, and fit the desks' capacity" {
   var office = Office(World { seed: 2 }, Staff(short_handed), Policy { pace: :careful })
   for week in 0..60 {
