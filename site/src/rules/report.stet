@@ -41,6 +41,11 @@ pub fn waits(cases: [Case], since: Int, now: Int) -> Waits {
     if case.is_open() { result.longest >= now - case.applied }
   }
 
+  // The longest wait is the longest of those that are counted.
+  claim every case in cases {
+    if was_waiting(case, since) { case.wait(now) <= result.longest }
+  }
+
   claim result.longest == 0 or any case in cases {
     was_waiting(case, since) and case.wait(now) == result.longest
   }

@@ -2,7 +2,7 @@
 import ./calendar { handover, last_week }
 import ./office { Office, keeps_cases, reviews_at, same_records }
 import ./policy { Order, Policy, Timing }
-import ./report { Report, quarter }
+import ./report { Report, quarter, waits }
 import ./scenario { Scenario }
 import ./staff { Desk, Staff }
 import ./verdict { Pace }
@@ -30,6 +30,18 @@ pub type Term {
 }
   // Neither time nor any move of the manager's drops a case or moves its clock.
   claim every method { keeps_cases(old @office.cases, @office.cases) }
+  // There's a reading for every week, and this week's counts everyone who's still waiting.
+  claim @readings.size == max(@office.week - first_reading + 1, 0)
+  claim if @readings.last() is some(latest) {
+    latest.waits.open == @office.cases.count(case => case.is_open())
+      and every case in @office.cases {
+        if case.is_open() { latest.waits.longest >= @office.week - case.applied }
+      }
+  }
+  // A past reading is never rewritten.
+  claim every method {
+    old @readings.size <= @readings.size and every i, past in old @readings { @readings[i] == past }
+  }
 
 // The office on the day of the handover.
 pub fn Term.new(scenario: Scenario) -> Term {
@@ -46,7 +58,11 @@ pub fn Term.is_over(self) -> Bool { @week() >= last_week }
 pub fn Term.reading(self, week: Int) -> Report { @readings[week - first_reading] }
 
 // The figures since the handover.
-pub fn Term.totals(self) -> Report { Report(@office.cases, handover, @week()) }
+pub fn Term.totals(self) -> Report {
+  claim result.waits == waits(@office.cases, handover, @office.week)
+
+  Report(@office.cases, handover, @week())
+}
 
 // It stops at the end of the term, if that comes first.
 pub fn Term.run_until(edit self, week: Int) {
@@ -54,11 +70,21 @@ pub fn Term.run_until(edit self, week: Int) {
   claim @office.policy == old @office.policy
   claim reviews_at(old @office.policy.pace, old @office.cases, @office.cases)
 
-  while @week() < week and not @is_over() {
-    @office.pass_week(@scenario.demand(@week()))
-    now = @week()
-    if now >= first_reading { @readings.push(Report(@office.cases, now - quarter, now)) }
+  while @week() < week and not @is_over() { @pass_week() }
+}
+
+fn Term.pass_week(edit self) {
+  claim @office.week == old @office.week + 1 and @office.policy == old @office.policy
+  claim reviews_at(@office.policy.pace, old @office.cases, @office.cases)
+
+  // A reading takes in all of the office's cases, and looks back 13 weeks.
+  claim if @readings.last() is some(latest) {
+    latest.waits == waits(@office.cases, @office.week - 13, @office.week)
   }
+
+  @office.pass_week(@scenario.demand(@week()))
+  now = @office.week
+  if now >= first_reading { @readings.push(Report(@office.cases, now - quarter, now)) }
 }
 
 // A move that can't be made, or would change nothing, isn't logged.
