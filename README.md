@@ -27,7 +27,32 @@ It's a web page with no server, written in Stet. Stet's pages are experimental, 
 
 It's also proved that, given how long each piece is expected to take, timed requests are all due in the first week in which the evidence could be current together. Those expectations are only tested. The claims on waits and timing are about calls that return, so they don't rule out a panic.
 
-Everything else is only tested: the counts of repeats and overturned decisions, staffing, advice, saving, and what the page draws. The list of cases about to need everything again is a forecast. On the first day of the first office, nine in ten of its picks come true if nothing is changed. It's less sure under the other orders of work, and it can't know when the post will be late.
+Everything else is only tested: the counts of repeats and overturned decisions, staffing, advice, saving, and what the page draws.
+
+## How far to trust the list of warnings
+
+The list of cases about to need everything again is a forecast from the trays as they stand. It doesn't allow for late post, or for work that will join a tray ahead of a case. So **a case that isn't listed may still lose everything**, and under "Newest case" about half of those that do are missed.
+
+Tests hold each figure here. They give each of the three offices its instructions on the first day, change nothing else, and check the list every 13 weeks against what then happens.
+
+| Requests | Order of work | Picks that came true | Cases that lost everything, and were picked | Moving up saved it all, when forecast to |
+|-|-|-|-|-|
+| All at once | First in the tray | 3,324 of 3,871 (86%) | 3,324 of 3,391 (98%) | 57 of 63 |
+| All at once | Oldest case | 709 of 719 (99%) | 709 of 1,118 (63%) | 28 of 28 |
+| All at once | Nearest expiry | 633 of 853 (74%) | 633 of 1,125 (56%) | 44 of 44 |
+| All at once | Newest case | 1,114 of 1,121 (99%) | 1,114 of 2,491 (45%) | 49 of 53 |
+| Timed together | First in the tray | 1,164 of 1,321 (88%) | 1,164 of 1,282 (91%) | 49 of 52 |
+| Timed together | Oldest case | 768 of 768 (100%) | 768 of 1,025 (75%) | 26 of 27 |
+| Timed together | Nearest expiry | 629 of 757 (83%) | 629 of 941 (67%) | 34 of 34 |
+| Timed together | Newest case | 1,319 of 1,323 (over 99%) | 1,319 of 2,546 (52%) | 52 of 53 |
+
+The last column is for the first three cases on each list, moved up one at a time.
+
+A single day can be much better or worse. On the first day of the first office, 141 of 147 picks come true, and 10 cases are missed. But in the surge, with requests all at once:
+
+- Under "Newest case", a year in, it picks 21 of the 117 that go on to lose everything.
+- Under "Oldest case", 15 months in, it picks none of the 27.
+- Under "Nearest expiry", a year in, 2 of its 18 picks come true, and it misses 14.
 
 ## What the brief left open
 

@@ -1,5 +1,6 @@
 import ./calendar { handover }
-import ./policy { Policy }
+import ./office { Office }
+import ./policy { Order, Policy }
 import ./samples { deliver, new_case }
 import ./scenario { Scenario }
 import ./staff { Headcount, Staff }
@@ -55,27 +56,121 @@ fn warnings_in(term: Term) -> List<Warning> {
   warnings(term.office.cases, term.office.policy.timing, term.office.trays(), term.week())
 }
 
-// How many of the pieces that a case held earlier had expired by the time it was next decided.
-fn pieces_lost(earlier: Case, later: Case) -> Int {
+// How many of the pieces that a case held in a week had expired by the time it was next decided.
+fn pieces_lost(earlier: Case, week: Int, later: Case) -> Int {
   decided = later.decisions.get(earlier.decisions.size)?.week else Int.max_value()
-  earlier.needs.count(need => need.is_current(handover) and (need.expiry() else 0) <= decided)
+  earlier.needs.count(need => need.is_current(week) and (need.expiry() else 0) <= decided)
 }
 
-test "nine in ten of the cases picked out do lose everything, and nine in ten that do are picked out" {
-  start = Term(:paper_chase)
-  var term = copy start
-  term.run_until(handover + 40)
+// The office once everything that's now on file has expired, even if that's after the term's end.
+fn run_on(start: Term) -> Office {
+  var office = copy start.office
+  for week in start.week()..start.week() + Kind.specialist.life {
+    office.pass_week(start.scenario.demand(week))
+  }
+
+  office
+}
+
+// How many cases are picked out, how many of those go on to lose everything if nothing is changed,
+// and how many do so in all.
+fn score(start: Term) -> (Int, Int, Int) {
+  (today, later) = (start.week(), run_on(start))
   var doomed = Set<Int>()
   for case in start.office.cases {
-    held = case.needs.count(need => need.is_current(handover))
-    is_soon = case.next_expiry(handover) is some(expiry) and expiry <= handover + warning_weeks
-    is_all_lost = pieces_lost(case, term.office.cases[case.id]) == held
+    held = case.needs.count(need => need.is_current(today))
+    is_soon = case.next_expiry(today) is some(expiry) and expiry <= today + 6
+    is_all_lost = pieces_lost(case, today, later.cases[case.id]) == held
     if case.is_open() and held >= 2 and is_soon and is_all_lost { doomed.add(case.id) }
   }
 
   picked = warnings_in(start)
-  right = picked.count(warning => doomed.has(warning.id))
-  expect right > 100 and right * 10 >= picked.size * 9 and right * 10 >= doomed.size * 9
+  (picked.size, picked.count(warning => doomed.has(warning.id)), doomed.size)
+}
+
+test "nine in ten of the cases picked out do lose everything, and nine in ten that do are picked out" {
+  (picked, right, doomed) = score(Term(:paper_chase))
+  expect right > 100 and right * 10 >= picked * 9 and right * 10 >= doomed * 9
+}
+
+// An office some weeks after it was given these instructions, on the first day.
+fn instructed(scenario: Scenario, timing: Timing, order: Order, weeks: Int) -> Term {
+  var term = Term(scenario)
+  term.make(:set_timing(timing))
+  term.make(:set_order(order))
+  term.run_until(handover + weeks)
+  term
+}
+
+// Each of the three offices, every 13 weeks through the term.
+fn sample_days(timing: Timing, order: Order) -> List<Term> {
+  var days = List<Term>()
+  for scenario in Scenario.all {
+    var term = instructed(scenario, timing, order, 0)
+    while not term.is_over() {
+      days.push(term)
+      term.run_until(term.week() + 13)
+    }
+  }
+
+  days
+}
+
+fn total_score(timing: Timing, order: Order) -> (Int, Int, Int) {
+  scores = sample_days(timing, order).map(score)
+  (scores.sum(day => day.0), scores.sum(day => day.1), scores.sum(day => day.2))
+}
+
+// README.md gives the figures in this table and the next two, so change them there as well.
+test total_score {
+  :at_once, :first_in        => (3871, 3324, 3391)
+  :at_once, :longest_wait    => (719, 709, 1118)
+  :at_once, :nearest_expiry  => (853, 633, 1125)
+  :at_once, :newest          => (1121, 1114, 2491)
+  :together, :first_in       => (1321, 1164, 1282)
+  :together, :longest_wait   => (768, 768, 1025)
+  :together, :nearest_expiry => (757, 629, 941)
+  :together, :newest         => (1323, 1319, 2546)
+}
+
+fn score_on(scenario: Scenario, timing: Timing, order: Order, weeks: Int) -> (Int, Int, Int) {
+  score(instructed(scenario, timing, order, weeks))
+}
+
+test score_on {
+  :paper_chase, :at_once, :first_in, 0  => (147, 141, 151)
+  :surge, :at_once, :newest, 52         => (21, 21, 117)
+  :surge, :at_once, :longest_wait, 65   => (0, 0, 27)
+  :surge, :at_once, :nearest_expiry, 52 => (18, 2, 16)
+}
+
+// For the first three cases on each day's list: how often moving one up is forecast to save all of
+// its evidence, and how often it then does.
+fn rescues(timing: Timing, order: Order) -> (Int, Int) {
+  var forecast = 0, saved = 0
+  for start in sample_days(timing, order) {
+    for position, warning in warnings_in(start) {
+      if position >= 3 or not warning.moved_up.lost.is_empty() { continue }
+      var term = copy start
+      term.make(:set_moved_up(warning.id, true))
+      forecast += 1
+      later = run_on(term).cases[warning.id]
+      if pieces_lost(start.office.cases[warning.id], start.week(), later) == 0 { saved += 1 }
+    }
+  }
+
+  (forecast, saved)
+}
+
+test rescues {
+  :at_once, :first_in        => (63, 57)
+  :at_once, :longest_wait    => (28, 28)
+  :at_once, :nearest_expiry  => (44, 44)
+  :at_once, :newest          => (53, 49)
+  :together, :first_in       => (52, 49)
+  :together, :longest_wait   => (27, 26)
+  :together, :nearest_expiry => (34, 34)
+  :together, :newest         => (53, 52)
 }
 
 // The office can't know this in advance.
@@ -98,6 +193,6 @@ test "if the post is on time, moving up a case saves the evidence that the warni
     var term = copy start
     term.make(:set_moved_up(warning.id, true))
     term.run_until(handover + 13)
-    expect pieces_lost(start.office.cases[warning.id], term.office.cases[warning.id]) == 0
+    expect pieces_lost(start.office.cases[warning.id], handover, term.office.cases[warning.id]) == 0
   }
 }
