@@ -19,10 +19,12 @@ pub type Office {
   pub readonly week: Int = 0,
   // Every case that there has ever been. A case's id is its position here.
   pub readonly cases: List<Case> = [],
-  world: World,
+  pub readonly world: World,
   post: List<Letter> = [],
 }
   claim every id, case in @cases { case.id == id and case.applied <= @week }
+  // Who applies, and with what merits, is up to the world and not to the office.
+  claim every id, case in @cases { case.applicant == @world.applicant(id) }
   // Every appeal that's still to come is in the post.
   claim every id, case in @cases {
     if appeal_week(@world, case) is some(due) {
@@ -32,7 +34,7 @@ pub type Office {
     }
   }
   // Whatever the office does, it keeps every case, with its clock and its record.
-  claim every method { keeps_cases(old @cases, @cases) }
+  claim every method { keeps_cases(old @cases, @cases) and @world == old @world }
 
 pub fn Office.new(world: World, take staff: Staff, policy: Policy) -> Office {
   Office { world, staff, policy }

@@ -66,6 +66,8 @@ pub fn waits(cases: [Case], since: Int, now: Int) -> Waits {
 pub fn Waits.closed(self) -> Int { @people - @open }
 
 pub fn Waits.average(self) -> F64 {
+  claim if @people > 0 { identical(result, F64(@total) / F64(@people)) }
+
   if @people == 0 { 0.0 } else { F64(@total) / F64(@people) }
 }
 

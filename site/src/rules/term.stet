@@ -30,6 +30,7 @@ pub type Term {
 }
   // Neither time nor any move of the manager's drops a case or moves its clock.
   claim every method { keeps_cases(old @office.cases, @office.cases) }
+  claim @office.world.seed == @scenario.seed
   // There's a reading for every week, and this week's counts everyone who's still waiting.
   claim @readings.size == max(@office.week - first_reading + 1, 0)
   claim if @readings.last() is some(latest) {
@@ -76,6 +77,11 @@ pub fn Term.run_until(edit self, week: Int) {
 fn Term.pass_week(edit self) {
   claim @office.week == old @office.week + 1 and @office.policy == old @office.policy
   claim reviews_at(@office.policy.pace, old @office.cases, @office.cases)
+
+  // As many people apply as would have, whatever the manager has done.
+  claim @office.cases.size
+    == old @office.cases.size
+      + max(@office.world.arrivals(@office.week, @scenario.demand(old @office.week)), 0)
 
   // A reading takes in all of the office's cases, and looks back 13 weeks.
   claim if @readings.last() is some(latest) {

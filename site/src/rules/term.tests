@@ -56,9 +56,9 @@ test "moving every case up and back again leaves the office as it was" {
   expect term.office == start.office
 }
 
-test "the same people apply in the same weeks under every order of work" {
+test "the same people apply in the same weeks under every order of work and pace" {
   alone = played(:surge, []).office.cases
-  ordered = played(:surge, [:set_order(each(Order.all))]).office.cases
+  ordered = played(:surge, [:set_order(each(Order.all)), :set_pace(each(Pace.all))]).office.cases
   expect ordered.map(case => (case.applicant, case.applied))
     == alone.map(case => (case.applicant, case.applied))
 }
