@@ -65,3 +65,37 @@ test "an office that's coping has no warnings, and says so" {
   tab.click("The surge")
   expect tab.is_visible("Nobody is about to lose everything.")
 }
+
+fn open_clearance_drive() -> BrowserTab {
+  tab = open_tab("/")
+  tab.click("Change office")
+  tab.click("The clearance drive")
+  tab
+}
+
+// It's week 78. Luis applied in week 11, and his final appeal was decided in week 73. Priya applied
+// in week 22, and lodged her final appeal in week 74.
+test "after two appeals, the list and the case still count from the first application" {
+  (id, name, weeks, applied) =
+    each((155, "Luis Zielinski", 62, "22 Sep 2025"), (328, "Priya Haddad", 56, "8 Dec 2025"))
+  tab = open_clearance_drive()
+  tab.click("All cases")
+  tab.type(css("input[type=search]"), "{name} {id}")
+  wait(1s)
+  expect (first_row(tab)[2], first_row(tab)[4]) == ("{weeks}", "2")
+  tab.click("Open case {id}, {name}")
+  expect tab.texts(css(".facts dd"))[0] == "{weeks} weeks"
+  expect tab.texts(css(".history li"))[0] == "{applied} Applied"
+}
+
+// Farah applied in week 24, and appealed in week 43.
+test "a warning counts from the first application, however often the case is moved up and back" {
+  tab = open_clearance_drive()
+  before = figures(tab)
+  for _ in 0..4 {
+    expect first_row(tab)[..2] == ["Farah Jarvis 351", "54"]
+    tab.click("Move up case 351")
+  }
+
+  expect first_row(tab)[..2] == ["Farah Jarvis 351", "54"] and figures(tab) == before
+}
