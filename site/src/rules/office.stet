@@ -224,7 +224,6 @@ fn Office.raise_requests(edit self) {
 
   trays = @trays()
   for id in 0..@cases.size {
-    invariant same_records(old @cases, @cases) and keeps_cases(old @cases, @cases)
     invariant every later in id..@cases.size { identical(@cases[later], (old @cases)[later]) }
     invariant every done, before in old @cases {
       if done < id

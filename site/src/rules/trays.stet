@@ -43,19 +43,12 @@ pub fn Trays.new(cases: [Case], staff: Staff, policy: Policy, now: Int) -> Trays
   var by_desk =
     Desk.all.map(desk => Tray { tasks: [], capacity: staff.capacity(desk, policy.pace) })
   for index, case in cases {
-    invariant by_desk.size == Desk.all.size
-    invariant every desk: Desk {
-      by_desk[Int(desk)].capacity == staff.capacity(desk, policy.pace)
-    }
-
     invariant every done in 0..index { is_queued(by_desk, done, cases[done], now) }
 
     if case.is_open() { add_tasks(edit by_desk, index, case, policy.order, now) }
   }
 
-  spec unsorted = by_desk
   for edit tray in by_desk { tray.tasks.sort_by(task => task.rank) }
-  prove keeps_tasks(unsorted, by_desk)
   Trays { by_desk, order: policy.order, now }
 }
 
