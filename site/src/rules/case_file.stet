@@ -44,7 +44,7 @@ pub type Case {
   claim every method { carries_on(old self, self) }
 
 // Whether `after` is the same person's case as `before`, with the same first application, and with
-// every decision and appeal that it had.
+// every decision, appeal and delivery that it had.
 pub spec fn carries_on(before: Case, after: Case) -> Bool {
   after.id == before.id
     and after.applicant == before.applicant
@@ -53,6 +53,14 @@ pub spec fn carries_on(before: Case, after: Case) -> Bool {
     and (every i, decision in before.decisions { after.decisions[i] == decision })
     and before.appeals.size <= after.appeals.size
     and (every i, week in before.appeals { after.appeals[i] == week })
+    and before.needs.size == after.needs.size
+    and (every i, need in before.needs { keeps_deliveries(need, after.needs[i]) })
+}
+
+// Evidence can't be kept current by changing the date on which it came.
+spec fn keeps_deliveries(before: Need, after: Need) -> Bool {
+  before.deliveries.size <= after.deliveries.size
+    and every i, delivery in before.deliveries { after.deliveries[i] == delivery }
 }
 
 // This says what "current" means apart from the code that tests for it.
