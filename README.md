@@ -20,14 +20,19 @@ It's a web page with no server, written in Stet. Stet's pages are experimental, 
 
 | Rule | Proved | Only tested |
 |-|-|-|
-| A case is decided only while all its required evidence is current. | Every decision on a case falls in a week when each required piece was current. None is waived, no decision is backdated, and a ready case that's put up for decision gets one. | That ready cases reach a desk, in the chosen order. |
-| Nobody is refused because the office let evidence expire. | Only a decision closes a case. Its outcome follows from the person's merits, and the pace or stage of appeal that it's reviewed at, and from nothing else. Anyone who qualifies wins a final appeal. | That the office reviews at the pace you set. At one pace, everyone gets the same decisions in a clogged office as in one with no queues. |
-| Waiting time runs from the first application, through every appeal. | A wait is counted from the application, to now or to the decision that stands. An appeal doesn't restart it, and passing a week never drops a case or moves its application. | The waits that the page shows. |
-| Reported waits include cases still open. | The count and the total of waits take in every open case, and the longest wait is no shorter than any open one. | The average, the weeks that a report covers, and the charts. |
+| A case is decided only while all its required evidence is current. | Every decision on a case falls in a week when each required piece was current. None is waived, no decision is backdated, and the date on which a piece came is never changed. Every ready case is put in a tray, and one that's put up for decision gets one. | That a piece is dated the week that it comes. That each desk works through its tray in the chosen order, and no case is left with nothing on its way. |
+| Nobody is refused because the office let evidence expire. | Only a decision closes a case. Its outcome follows from the person's merits, and the pace or stage of appeal that it's reviewed at, and from nothing else. Every first review is at the pace that you last set, whether or not the case was moved up. Anyone who qualifies wins a final appeal. | That the page's buttons set the pace that they name. At one pace, everyone gets the same decisions in a clogged office as in one with no queues. |
+| Waiting time runs from the first application, through every appeal. | Everyone who applies gets a case, whose clock starts in the week that they came. A wait is counted from then, to now or to the decision that stands. No passing week, appeal or move of yours drops a case or shifts its clock. An appeal that's due reopens its case that week, and how the case was handled has no bearing on whether it comes. | How many people appeal, and that no appeal comes early. That a reload or an undo brings back the same clocks. The waits that the page shows. |
+| Reported waits include cases still open. | Each week's count, total and longest wait take in every open case, and those decided in the past 13 weeks. The totals at the end do the same for the whole term. The average is the total over the count, and a past week's figures are never rewritten. | That the figures, charts and targets on the page show those numbers. |
 
-It's also proved that, given how long each piece is expected to take, timed requests are all due in the first week in which the evidence could be current together. Those expectations are only tested. The claims on waits and timing are about calls that return, so they don't rule out a panic.
+Two more things are proved:
 
-Everything else is only tested: the counts of repeats and overturned decisions, staffing, advice, saving, and what the page draws.
+- **Timed requests.** Each is planned to be due in the first week in which all the evidence could be current, allowing for the work that's ahead of it in its tray and for the post's usual time. When the office raises requests, it raises just those that are planned for that week. That it does so every week is only tested, and so is who counts as ahead. The plan is an expectation: the post can be late, and while a tray is growing, the other pieces come too early.
+- **A fair comparison.** The same people apply in the same weeks, with the same merits, whatever you do.
+
+The proofs are about calls that return, so they don't rule out a panic or an endless loop. They also assume that the code that a claim calls returns, such as the random draws of who applies and appeals. A few things are checked at run time, and panic if they fail: that only a ready case is put up for decision, that only evidence that was asked for comes, and that only a refusal is appealed.
+
+Everything else is only tested: the counts of repeats and overturned decisions, staffing, advice, saving, the forecasts, and what the page draws. audit.tests checks each week's work, post and appeals against a slow model, under all 32 sets of instructions and under random changes.
 
 ## How far to trust the list of warnings
 
@@ -65,7 +70,7 @@ A single day can be much better or worse. On the first day of the first office, 
 
 ## The code
 
-site/src/rules has the office, with no vars or views. Begin with case_file.stet, which holds most of the claims, and then office.stet. site/src/session.stet has the page's state, and site/src/views draws it. A save holds only the office's name, the week and your changes, so changing the rules changes how a saved term replays.
+site/src/rules has the office, with no vars or views. Begin with case_file.stet, and then office.stet and term.stet. The claims below each of their types hold for every method, including one that's added later. site/src/session.stet has the page's state, and site/src/views draws it. A save holds only the office's name, the week and your changes, so changing the rules changes how a saved term replays.
 
 The page uses Stet's look, icons, data tables, dialogs, menus, tabs and tooltips. It leaves out:
 
