@@ -45,4 +45,14 @@ test "repeats, appeals and refusals are counted in the weeks that they fall in" 
   expect cases.map(repeats_in) == [1, 1, 0]
 }
 
+test "a request that's still in the tray when its case is decided is never made, or counted" {
+  var case = new_case()
+  deliver_all(edit case, 0)
+  case.raise_request(0, 8)
+  case.raise_request(1, 8)
+  case.send_request(1, 8)
+  _ = case.decide(9, :steady)
+  expect repeats_in(case) == 1 and Report([case], 0, 13).repeats == 1
+}
+
 expect Report([], 0, 13).waits.average() == 0.0
