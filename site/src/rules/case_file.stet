@@ -40,6 +40,10 @@ pub type Case {
     }
   }
   claim @appeals.size <= max_appeals
+  // A closed case has nothing waiting to be sent, so none of that is counted or comes back later.
+  claim if not @is_open() {
+    every need in @needs { need.in_tray_since() is none }
+  }
   // Whatever is done to a case, its clock isn't moved and its record is only added to.
   claim every method { carries_on(old self, self) }
 
