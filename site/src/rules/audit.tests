@@ -70,7 +70,15 @@ fn jobs_due(office: Office) -> List<(Int, Int?)> {
   due
 }
 
-fn audit_need(world: World, id: Int, week: Int, is_sent: Bool, before: Need, after: Need) {
+fn audit_need(
+  world: World,
+  id: Int,
+  week: Int,
+  is_sent: Bool,
+  is_decided: Bool,
+  before: Need,
+  after: Need,
+) {
   sent = if is_sent { some(week) } else { before.request?.sent }
   takes = world.delivery_weeks(id, before.kind, before.deliveries.size)
   if sent == some(week + 1 - takes) {
@@ -80,17 +88,23 @@ fn audit_need(world: World, id: Int, week: Int, is_sent: Bool, before: Need, aft
   }
 
   expect after.deliveries == before.deliveries and after.request?.sent == sent
-  if before.request is some(request) { expect after.request?.raised == request.raised }
+  if is_decided and sent is none {
+    expect after.request is none
+  } else if before.request is some(request) {
+    expect after.request?.raised == request.raised
+  }
 }
 
 fn audit_case(world: World, office: Office, due: [(Int, Int?)], before: Case, after: Case) {
   week = office.week
   expect after.applied == before.applied
+  is_decided = due.has((before.id, none))
   for index, need in before.needs {
-    audit_need(world, before.id, week, due.has((before.id, index)), need, after.needs[index])
+    is_sent = due.has((before.id, index))
+    audit_need(world, before.id, week, is_sent, is_decided, need, after.needs[index])
   }
 
-  if due.has((before.id, none)) {
+  if is_decided {
     made = after.decisions[before.decisions.size]
     expect made.week == week and not is_open(after) and not after.is_moved_up
     if before.decisions.is_empty() { expect made.review == :first(office.policy.pace) }

@@ -115,6 +115,8 @@ pub fn Case.wait(self, now: Int) -> Int {
 
 // Puts a request in the tray, unless there's one under way already.
 pub fn Case.raise_request(edit self, need: Size, week: Int) {
+  require @is_open()
+
   if @needs[need].request is none { @needs[need].request = Request { raised: week } }
 }
 
@@ -151,6 +153,12 @@ pub fn Case.decide(edit self, week: Int, pace: Pace) -> Decision? {
   decision = Decision { week, review, outcome: judge(@applicant.merits, review) }
   @decisions.push(decision)
   @is_moved_up = false
+
+  // A renewal that hasn't been sent is no longer needed.
+  for edit need in @needs {
+    if need.in_tray_since() is not none { need.request = none }
+  }
+
   decision
 }
 

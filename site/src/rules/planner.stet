@@ -84,6 +84,7 @@ pub spec fn follows_plan(before: Case, after: Case, planned: [Int?], now: Int) -
 }
 
 pub fn raise_due(edit case: Case, timing: Timing, trays: Trays, now: Int) {
+  require case.is_open()
   claim if plan(old case, timing, trays, now) returns planned {
     follows_plan(old case, case, planned, now)
   }
