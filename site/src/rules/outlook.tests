@@ -144,6 +144,12 @@ test score_on {
   :surge, :at_once, :nearest_expiry, 52 => (18, 2, 16)
 }
 
+test "cases are picked out when it's work that's still to come that will hold them up" {
+  (order, weeks) = each((Order.newest, 52), (Order.longest_wait, 65))
+  (_, right, doomed) = score_on(:surge, :at_once, order, weeks)
+  expect doomed > 20 and right * 2 > doomed
+}
+
 // For the first three cases on each day's list: how often moving one up is forecast to save all of
 // its evidence, and how often it then does.
 fn rescues(timing: Timing, order: Order) -> (Int, Int) {
