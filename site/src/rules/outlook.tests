@@ -62,12 +62,11 @@ fn pieces_lost(earlier: Case, week: Int, later: Case) -> Int {
   earlier.needs.count(need => need.is_current(week) and (need.expiry() else 0) <= decided)
 }
 
-// The office once everything that's now on file has expired, even if that's after the term's end.
-fn run_on(start: Term) -> Office {
+// The office some weeks on, even if that's after the term's end. By default, everything that's now
+// on file has expired by then.
+fn run_on(start: Term, weeks: Int = Kind.specialist.life) -> Office {
   var office = copy start.office
-  for week in start.week()..start.week() + Kind.specialist.life {
-    office.pass_week(start.scenario.demand(week))
-  }
+  for week in start.week()..start.week() + weeks { office.pass_week(start.scenario.demand(week)) }
 
   office
 }
@@ -119,6 +118,37 @@ fn sample_days(timing: Timing, order: Order) -> List<Term> {
 fn total_score(timing: Timing, order: Order) -> (Int, Int, Int) {
   scores = sample_days(timing, order).map(score)
   (scores.sum(day => day.0), scores.sum(day => day.1), scores.sum(day => day.2))
+}
+
+test "under any instructions, nine in ten picks come true, and nine in ten such cases are picked" {
+  (picked, right, doomed) = total_score(each(Timing.all), each(Order.all))
+  expect doomed > 500 and right * 10 >= picked * 9 and right * 10 >= doomed * 9
+}
+
+test "under any instructions, nine in ten of the promises that a case's page makes are kept" {
+  var will_last = List<Bool>(), is_near_its_date = List<Bool>()
+  for start in sample_days(each(Timing.all), each(Order.all)) {
+    (today, trays, later) = (start.week(), start.office.trays(), run_on(start, weeks: 39))
+    for case in start.office.cases {
+      if not case.is_open() { continue }
+      outlook = foresee(case, start.office.policy.timing, trays, today)
+      if outlook.held > 0 and outlook.lost.is_empty() {
+        will_last.push(pieces_lost(case, today, later.cases[case.id]) == 0)
+      }
+
+      // A date counts as kept if the decision is no more than a quarter late.
+      if outlook.decision_week < today + 26 {
+        made = later.cases[case.id].decisions.get(case.decisions.size)
+        is_near_its_date.push(
+          made is some(decision) and decision.week <= outlook.decision_week + 13
+        )
+      }
+    }
+  }
+
+  for promises in [will_last, is_near_its_date] {
+    expect promises.size > 500 and promises.count(is_kept => is_kept) * 10 >= promises.size * 9
+  }
 }
 
 // README.md gives the figures in this table and the next two, so change them there as well.
