@@ -23,6 +23,15 @@ test "moving a case up from the list can be taken back" {
   expect tab.count(css("td [aria-pressed=true]")) == 0
 }
 
+test "a case that's been saved stays on the list, but is no longer marked or counted" {
+  tab = open_tab("/")
+  expect tab.attribute(css("[data-case='996']"), "class") == some("dot warned")
+  tab.click("Move up case 996")
+  expect tab.attribute(css("[data-case='996']"), "class") == some("dot repeated")
+  expect tab.is_visible("About to need everything again ({tab.count(css(".dot.warned"))})")
+  expect tab.attribute("Move up case 996", "aria-pressed") == some("true")
+}
+
 test "the list of all cases begins with the longest wait, and can be searched" {
   tab = open_tab("/")
   tab.click("All cases")
