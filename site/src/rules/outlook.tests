@@ -180,6 +180,19 @@ test "cases are picked out when it's work that's still to come that will hold th
   expect doomed > 20 and right * 2 > doomed
 }
 
+test "whoever has been moved up, the warnings agree with what each case's page says" {
+  var term = instructed(:paper_chase, each(Timing.all), each(Order.all), 13)
+  for id in 0..term.office.cases.size by each(2, 7) { term.make(:set_moved_up(id, true)) }
+  (today, trays) = (term.week(), term.office.trays())
+  at_risk = term.office.cases.filter(
+    case => case.is_open()
+      and case.next_expiry(today) is some(expiry)
+      and expiry <= today + 6
+      and foresee(case, term.office.policy.timing, trays, today).loses_everything()
+  )
+  expect warnings_in(term).map(warning => warning.id).sorted() == at_risk.map(case => case.id)
+}
+
 // For the first three cases on each day's list: how often moving one up is forecast to save all of
 // its evidence, and how often it then does.
 fn rescues(timing: Timing, order: Order) -> (Int, Int) {
