@@ -13,7 +13,7 @@ It's a web page with no server, written in Stet. Stet's pages are experimental, 
 - **Run a month**, or press **Play**. There are three offices to take over, and three targets to meet by the end.
 - Set when evidence is asked for, which cases go first, and the pace of reviews. **Add staff** moves someone to a desk, or trains one of three recruits.
 - Each dot is a person who's waiting. Pick one, or a name in the lists, to see their evidence over time.
-- The first list has the cases that are about to need everything again. **Move up** puts one first at every desk.
+- The first list has the cases that are about to need everything again. **Move up** puts one first at every desk. If that saves it, it stays listed but is no longer counted.
 - The term is kept in your browser. You can undo this week's changes, or go back a month, which forgets the changes made since.
 
 ## The rules, and what's proved
@@ -36,33 +36,32 @@ Everything else is only tested: the counts of repeats and overturned decisions, 
 
 ## How far to trust the list of warnings
 
-The list of cases about to need everything again is a forecast from the trays as they stand. It doesn't allow for late post, or for work that will join a tray ahead of a case. So **a case that isn't listed may still lose everything**, and under "Newest case" about half of those that do are missed.
+The list of cases about to need everything again, and the forecast on each case's page, come from running a copy of the office for 26 weeks with nothing changed. In that copy all evidence takes its usual time. It has the applications and appeals that will really come, but it can't know whose post will be late, so **a case that isn't listed may still lose everything**.
 
 Tests hold each figure here. They give each of the three offices its instructions on the first day, change nothing else, and check the list every 13 weeks against what then happens.
 
 | Requests | Order of work | Picks that came true | Cases that lost everything, and were picked | Moving up saved it all, when forecast to |
 |-|-|-|-|-|
-| All at once | First in the tray | 3,324 of 3,871 (86%) | 3,324 of 3,391 (98%) | 57 of 63 |
-| All at once | Oldest case | 709 of 719 (99%) | 709 of 1,118 (63%) | 28 of 28 |
-| All at once | Nearest expiry | 633 of 853 (74%) | 633 of 1,125 (56%) | 44 of 44 |
-| All at once | Newest case | 1,114 of 1,121 (99%) | 1,114 of 2,491 (45%) | 49 of 53 |
-| Timed together | First in the tray | 1,164 of 1,321 (88%) | 1,164 of 1,282 (91%) | 49 of 52 |
-| Timed together | Oldest case | 768 of 768 (100%) | 768 of 1,025 (75%) | 26 of 27 |
-| Timed together | Nearest expiry | 629 of 757 (83%) | 629 of 941 (67%) | 34 of 34 |
-| Timed together | Newest case | 1,319 of 1,323 (over 99%) | 1,319 of 2,546 (52%) | 52 of 53 |
+| All at once | First in the tray | 3,296 of 3,391 (97%) | 3,296 of 3,391 (97%) | 56 of 63 |
+| All at once | Oldest case | 1,047 of 1,086 (96%) | 1,047 of 1,118 (94%) | 33 of 36 |
+| All at once | Nearest expiry | 1,039 of 1,092 (95%) | 1,039 of 1,125 (92%) | 37 of 37 |
+| All at once | Newest case | 2,345 of 2,462 (95%) | 2,345 of 2,491 (94%) | 66 of 68 |
+| Timed together | First in the tray | 1,248 of 1,302 (96%) | 1,248 of 1,282 (97%) | 57 of 59 |
+| Timed together | Oldest case | 992 of 1,008 (98%) | 992 of 1,025 (97%) | 26 of 28 |
+| Timed together | Nearest expiry | 896 of 917 (98%) | 896 of 941 (95%) | 26 of 26 |
+| Timed together | Newest case | 2,536 of 2,677 (95%) | 2,536 of 2,546 (100%) | 71 of 72 |
 
-The last column is for the first three cases on each list, moved up one at a time.
+The last column is for the first three cases on each list, moved up one at a time. Until a case is moved up, what it would keep is a rougher estimate, from the trays as they stand.
 
-A single day can be much better or worse. On the first day of the first office, 141 of 147 picks come true, and 10 cases are missed. But in the surge, with requests all at once:
+A single day can be much worse. In the surge under "Newest case", the list has 4 of 17 after a quarter of requests all at once, and only 6 of its 21 picks come true on the first day of timed ones.
 
-- Under "Newest case", a year in, it picks 21 of the 117 that go on to lose everything.
-- Under "Oldest case", 15 months in, it picks none of the 27.
-- Under "Nearest expiry", a year in, 2 of its 18 picks come true, and it misses 14.
+On the same days, at least nine in ten of those who are told that their evidence will last do keep it, and nine in ten forecast decisions come no more than 13 weeks late.
 
 ## What the brief left open
 
 - The running figures cover everyone who's still waiting, or was decided in the past 13 weeks. The totals at the end cover everyone who waited during the term.
 - A refused case counts as closed until its appeal arrives. Then the weeks in between count too. There can be two appeals, and each needs current evidence.
+- A request counts from when it joins a tray. If it's still there when its case is decided, it's withdrawn and no longer counts.
 - A reviewer's mistakes go one way: a quicker pace refuses more people who qualify. A delayed case gets the pace that's in force when it's reached.
 - "Left wrongly refused" includes people whose appeal hasn't arrived yet.
 - A desk keeps at least one trained person, and never does less than half a person's work.

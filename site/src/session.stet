@@ -2,7 +2,7 @@
 import storage
 import widgets/dialog
 import ./rules/calendar { last_week }
-import ./rules/outlook
+import ./rules/outlook { Forecast }
 import ./rules/save { Save }
 import ./rules/scenario { Scenario }
 import ./rules/whereabouts
@@ -19,7 +19,8 @@ const time_a_week = 450ms
 pub live scenario = @term.scenario
 pub live week = @term.week()
 pub live trays = @term.office.trays()
-pub live warnings = outlook.warnings(@term.office.cases, @term.office.policy.timing, @trays, @week)
+pub live forecast = Forecast(@term)
+pub live warnings = outlook.warnings(@term.office.cases, @forecast)
 pub live spots = whereabouts.spots(@term.office.cases, @warnings, @trays, @week)
 pub live before_last_move = Save.of(@term).before_last_move()
 pub live a_month_earlier = Save.of(@term).a_month_earlier()

@@ -3,11 +3,7 @@ import ./outlook
 import ./scenario { Scenario }
 
 fn advice_for(played: Term) -> Advice {
-  office = played.office
-  advise(
-    played,
-    outlook.warnings(office.cases, office.policy.timing, office.trays(), office.week).size,
-  )
+  advise(played, outlook.warnings(played.office.cases, outlook.Forecast(played)).size)
 }
 
 test "a suggestion can always be taken, and taking them all halves the wait in every office" {

@@ -21,6 +21,8 @@ pub type Office {
   pub readonly cases: List<Case> = [],
   pub readonly world: World,
   post: List<Letter> = [],
+  // In a rehearsal, all evidence takes its usual time to come.
+  is_rehearsal: Bool = false,
 }
   claim every id, case in @cases { case.id == id and case.applied <= @week }
   // Who applies, and with what merits, is up to the world and not to the office.
@@ -41,6 +43,22 @@ pub fn Office.new(world: World, take staff: Staff, policy: Policy) -> Office {
 }
 
 pub fn Office.trays(self) -> Trays { Trays(@cases, @staff, @policy, @week) }
+
+// A copy to run ahead for a forecast, which mustn't know whose evidence will be late.
+pub fn Office.rehearsal(self) -> Office {
+  claim result.cases == @cases and result.week == @week
+  claim result.staff == @staff and result.policy == @policy
+
+  Office { ..self, post: @post.map(letter => @as_expected(letter)), is_rehearsal: true }
+}
+
+// Evidence that's overdue is expected next week.
+fn Office.as_expected(self, letter: Letter) -> Letter {
+  :evidence(index) = letter.contents else return letter
+  need = @cases[letter.case].needs[index]
+  sent = need.request?.sent else panic("only what was sent for is in the post")
+  Letter { ..letter, due: max(sent + need.kind.usual_weeks, @week + 1) }
+}
 
 pub fn Office.set_moved_up(edit self, id: Int, is_moved_up: Bool) {
   if 0 <= id < @cases.size { @cases[id].set_moved_up(is_moved_up) }
@@ -152,8 +170,13 @@ fn Office.send_request(edit self, id: Size, need: Size) {
 
   @cases[id].send_request(need, @week)
   asked = @cases[id].needs[need]
-  due = @week + @world.delivery_weeks(id, asked.kind, asked.deliveries.size)
-  @post.push(Letter { due, case: id, contents: :evidence(need) })
+  weeks = if @is_rehearsal {
+    asked.kind.usual_weeks
+  } else {
+    @world.delivery_weeks(id, asked.kind, asked.deliveries.size)
+  }
+
+  @post.push(Letter { due: @week + weeks, case: id, contents: :evidence(need) })
 }
 
 fn Office.decide(edit self, id: Size) {

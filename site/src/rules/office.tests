@@ -110,3 +110,22 @@ test "each week's decisions are dated that week, and fit the desks' capacity" {
     expect this_week.count(decision => decision.review is not :first(_)) <= 3
   }
 }
+
+test "in a rehearsal, evidence takes its usual time, or comes next week if it's overdue" {
+  real = run(short_handed, Policy { timing: each(Timing.all) }, 30)
+  var rehearsal = real.rehearsal(), delivered = 0
+  for _ in 0..26 {
+    before = copy rehearsal
+    rehearsal.pass_week(9)
+    for case in before.cases {
+      for index, need in case.needs {
+        sent = need.request?.sent else continue
+        has_come = rehearsal.cases[case.id].needs[index].deliveries.size > need.deliveries.size
+        expect has_come == (sent + need.kind.usual_weeks <= rehearsal.week)
+        if has_come { delivered += 1 }
+      }
+    }
+  }
+
+  expect delivered > 100
+}

@@ -1,28 +1,102 @@
-// Foresees what will become of an open case if the trays stay as they are, and picks out the cases
-// that are about to need their evidence all over again.
+// Foresees what will become of each open case if the manager changes nothing, and picks out the
+// cases that are about to need their evidence all over again.
 import ./case_file { Case }
-import ./evidence { Kind }
+import ./evidence { Kind, Need }
 import ./planner
 import ./policy { Timing }
+import ./term { Term }
 import ./timing { first_week_together }
 import ./trays { Trays }
 
 // A case is picked out once its first expiry is this close.
 pub const warning_weeks = 6
 
+// A forecast looks far enough ahead to see everything that's on file expire.
+pub const forecast_weeks = 26
+
+claim every kind: Kind { kind.life <= forecast_weeks }
+
 pub data Outlook {
-  decision_week: Int,
+  // It's none if the decision is further off than the forecast looks.
+  decision_week: Int?,
   // How many pieces are current now.
   held: Int,
   // Those of them that will expire before the decision, the soonest first.
   lost: List<Kind>,
 }
 
-pub fn foresee(case: Case, timing: Timing, trays: Trays, now: Int) -> Outlook {
+pub fn Outlook.loses_everything(self) -> Bool { @held >= 2 and @lost.size == @held }
+
+// `later` has the cases as they're expected to stand at the end of the forecast.
+pub type Forecast { now: Int, later: List<Case> }
+
+// Much of what holds a case up isn't in a tray yet: new applications, and other people's expiries.
+// So the forecast runs a copy of the whole office.
+pub fn Forecast.new(played: Term) -> Forecast {
+  var office = played.office.rehearsal()
+  for _ in 0..forecast_weeks { office.pass_week(played.scenario.demand(office.week)) }
+  Forecast { now: played.week(), later: office.cases }
+}
+
+pub fn Forecast.outlook(self, case: Case) -> Outlook {
+  decision_week = @later[case.id].decisions.get(case.decisions.size)?.week
+  held = on_file(case, @now)
+  lost = held.filter(need => decision_week is not some(week) or not need.is_current(week))
+  Outlook { decision_week, held: held.size, lost: lost.map(need => need.kind) }
+}
+
+// The pieces that are current, the first to expire first.
+fn on_file(case: Case, now: Int) -> List<Need> {
+  case.needs.filter(need => need.is_current(now)).sorted_by(need => need.expiry() else now)
+}
+
+// The cases that are about to need everything again.
+pub fn warnings(cases: [Case], forecast: Forecast) -> List<Int> {
+  cases.filter(case => is_at_risk(case, forecast)).map(case => case.id)
+}
+
+fn is_at_risk(case: Case, forecast: Forecast) -> Bool {
+  near_expiry(case, forecast.now) is not none and forecast.outlook(case).loses_everything()
+}
+
+// An open case's next expiry, if that's close enough for a warning.
+fn near_expiry(case: Case, now: Int) -> Int? {
+  if not case.is_open() { return none }
+  expiry = try case.next_expiry(now)
+  if expiry <= now + warning_weeks { expiry } else { none }
+}
+
+// A case on the manager's list, with what it's heading for once it's moved up.
+pub data Pick { id: Int, first_expiry: Int, moved_up: Outlook }
+
+pub fn Pick.pieces_kept(self) -> Int { @moved_up.held - @moved_up.lost.size }
+
+// The cases with warnings, and any that's moved up and near an expiry, so that the move can be
+// taken back. Those with the most to keep come first.
+pub fn picks(cases: [Case], forecast: Forecast, timing: Timing, trays: Trays) -> List<Pick> {
+  found = cases.filter_map(case => pick_for(case, forecast, timing, trays))
+  found.sorted_by(pick => (-pick.pieces_kept(), pick.first_expiry, pick.id))
+}
+
+fn pick_for(case: Case, forecast: Forecast, timing: Timing, trays: Trays) -> Pick? {
+  first_expiry = try near_expiry(case, forecast.now)
+  if case.is_moved_up {
+    return Pick { id: case.id, first_expiry, moved_up: forecast.outlook(case) }
+  }
+
+  if not is_at_risk(case, forecast) { return none }
+  var supposed = copy case
+  supposed.set_moved_up(true)
+  Pick { id: case.id, first_expiry, moved_up: estimate(supposed, timing, trays, forecast.now) }
+}
+
+// Running the office again for each case that might be moved up would take too long. This goes by
+// the trays as they stand, which is only close for a case that little can get ahead of.
+fn estimate(case: Case, timing: Timing, trays: Trays, now: Int) -> Outlook {
   var ready = first_week_together(planner.prospects(case, trays, now), now)
   var decision_week = trays.decision_week(case, ready)
   var lost = List<Kind>()
-  held = case.needs.filter(need => need.is_current(now)).sorted_by(need => need.expiry() else now)
+  held = on_file(case, now)
 
   // Each expiry can put the decision back far enough for the next piece to expire too.
   for need in held {
@@ -36,32 +110,4 @@ pub fn foresee(case: Case, timing: Timing, trays: Trays, now: Int) -> Outlook {
   }
 
   Outlook { decision_week, held: held.size, lost }
-}
-
-pub fn Outlook.loses_everything(self) -> Bool { @held >= 2 and @lost.size == @held }
-
-// A case that's been picked out, with what it's heading for if it's left in its place in the trays,
-// and if it's moved up.
-pub data Warning { id: Int, first_expiry: Int, in_place: Outlook, moved_up: Outlook }
-
-pub fn Warning.pieces_saved(self) -> Int { @in_place.lost.size - @moved_up.lost.size }
-
-// A case that has been moved up stays on the list, so that the move can be taken back. Those with
-// the most to save come first.
-pub fn warnings(cases: [Case], timing: Timing, trays: Trays, now: Int) -> List<Warning> {
-  found = cases.filter_map(case => warning_for(case, timing, trays, now))
-  found.sorted_by(warning => (-warning.pieces_saved(), warning.first_expiry, warning.id))
-}
-
-fn warning_for(case: Case, timing: Timing, trays: Trays, now: Int) -> Warning? {
-  if not case.is_open() { return none }
-  first_expiry = try case.next_expiry(now)
-  if first_expiry > now + warning_weeks { return none }
-
-  var supposed = copy case
-  supposed.set_moved_up(false)
-  in_place = foresee(supposed, timing, trays, now)
-  if not in_place.loses_everything() { return none }
-  supposed.set_moved_up(true)
-  Warning { id: case.id, first_expiry, in_place, moved_up: foresee(supposed, timing, trays, now) }
 }

@@ -1,10 +1,9 @@
 import ./calendar { handover }
 import ./office { Office }
 import ./policy { Order, Policy }
-import ./samples { deliver, new_case }
+import ./samples { deliver, deliver_all, new_case }
 import ./scenario { Scenario }
 import ./staff { Headcount, Staff }
-import ./term { Term }
 import ./world { World }
 
 const now = 20
@@ -25,35 +24,59 @@ fn trays_for(cases: [Case]) -> Trays {
   Trays(cases, staff, Policy {}, now)
 }
 
+// A forecast in which nobody is decided.
+fn standstill(cases: [Case]) -> Forecast { Forecast { now, later: copy cases } }
+
+// A forecast in which the first case has its evidence afresh in some week, and is decided.
+fn decided_in(week: Int, cases: [Case]) -> Forecast {
+  var later: List<Case> = copy cases
+  deliver_all(edit later[0], week)
+  _ = later[0].decide(week, :steady)
+  Forecast { now, later }
+}
+
+test "a piece is lost if it expires by the week of the decision" {
+  cases = waiting_behind(0)
+  expect [21, 22, 25, 26].map(week => decided_in(week, cases).outlook(cases[0]).lost.size)
+    == [0, 1, 2, 3]
+  expect warnings(cases, decided_in(25, cases)).is_empty()
+  expect warnings(cases, decided_in(26, cases)) == [0]
+  expect standstill(cases).outlook(cases[0])
+    == Outlook { decision_week: none, held: 3, lost: [:income, :residence, :doctor] }
+}
+
 test "a case that's next in line loses nothing" {
   cases = waiting_behind(2)
-  expect foresee(cases[2], :at_once, trays_for(cases), now)
+  expect estimate(cases[2], :at_once, trays_for(cases), now)
     == Outlook { decision_week: 21, held: 3, lost: [] }
-  expect warnings(cases, :at_once, trays_for(cases), now).is_empty()
 }
 
 test "one week more in the tray sets off one expiry after another" {
   cases = waiting_behind(3)
-  outlook = foresee(cases[3], :at_once, trays_for(cases), now)
+  outlook = estimate(cases[3], :at_once, trays_for(cases), now)
   expect outlook == Outlook { decision_week: 32, held: 3, lost: [:income, :residence, :doctor] }
 
-  [warning] = warnings(cases, :at_once, trays_for(cases), now) else panic("there's one warning")
-  expect (warning.id, warning.first_expiry, warning.pieces_saved()) == (3, 22, 3)
+  [pick] = picks(cases, standstill(cases), :at_once, trays_for(cases)) else panic("there's one")
+  expect (pick.id, pick.first_expiry, pick.pieces_kept()) == (3, 22, 3)
 }
 
 test "timed requests stop at the first expiry" {
   cases = waiting_behind(3)
-  expect foresee(cases[3], :together, trays_for(cases), now).lost == [:income]
+  expect estimate(cases[3], :together, trays_for(cases), now).lost == [:income]
 }
 
 test "a case that's moved up stays on the list" {
-  var cases = waiting_behind(3)
-  cases[3].set_moved_up(true)
-  expect warnings(cases, :at_once, trays_for(cases), now).map(warning => warning.id) == [3]
+  var cases = waiting_behind(0)
+  forecast = decided_in(21, cases)
+  expect picks(cases, forecast, :at_once, trays_for(cases)).is_empty()
+  cases[0].set_moved_up(true)
+  expect picks(cases, forecast, :at_once, trays_for(cases)).map(pick => pick.id) == [0]
 }
 
-fn warnings_in(term: Term) -> List<Warning> {
-  warnings(term.office.cases, term.office.policy.timing, term.office.trays(), term.week())
+fn warnings_in(term: Term) -> List<Int> { warnings(term.office.cases, Forecast(term)) }
+
+fn picks_in(term: Term) -> List<Pick> {
+  picks(term.office.cases, Forecast(term), term.office.policy.timing, term.office.trays())
 }
 
 // How many of the pieces that a case held in a week had expired by the time it was next decided.
@@ -84,7 +107,7 @@ fn score(start: Term) -> (Int, Int, Int) {
   }
 
   picked = warnings_in(start)
-  (picked.size, picked.count(warning => doomed.has(warning.id)), doomed.size)
+  (picked.size, picked.count(id => doomed.has(id)), doomed.size)
 }
 
 test "nine in ten of the cases picked out do lose everything, and nine in ten that do are picked out" {
@@ -128,20 +151,18 @@ test "under any instructions, nine in ten picks come true, and nine in ten such 
 test "under any instructions, nine in ten of the promises that a case's page makes are kept" {
   var will_last = List<Bool>(), is_near_its_date = List<Bool>()
   for start in sample_days(each(Timing.all), each(Order.all)) {
-    (today, trays, later) = (start.week(), start.office.trays(), run_on(start, weeks: 39))
+    (today, forecast, later) = (start.week(), Forecast(start), run_on(start, weeks: 39))
     for case in start.office.cases {
       if not case.is_open() { continue }
-      outlook = foresee(case, start.office.policy.timing, trays, today)
+      outlook = forecast.outlook(case)
       if outlook.held > 0 and outlook.lost.is_empty() {
         will_last.push(pieces_lost(case, today, later.cases[case.id]) == 0)
       }
 
       // A date counts as kept if the decision is no more than a quarter late.
-      if outlook.decision_week < today + 26 {
+      if outlook.decision_week is some(week) {
         made = later.cases[case.id].decisions.get(case.decisions.size)
-        is_near_its_date.push(
-          made is some(decision) and decision.week <= outlook.decision_week + 13
-        )
+        is_near_its_date.push(made is some(decision) and decision.week <= week + 13)
       }
     }
   }
@@ -151,16 +172,16 @@ test "under any instructions, nine in ten of the promises that a case's page mak
   }
 }
 
-// README.md gives the figures in this table and the next two, so change them there as well.
+// README.md quotes figures from this table and the next two, so change them there as well.
 test total_score {
-  :at_once, :first_in        => (3871, 3324, 3391)
-  :at_once, :longest_wait    => (719, 709, 1118)
-  :at_once, :nearest_expiry  => (853, 633, 1125)
-  :at_once, :newest          => (1121, 1114, 2491)
-  :together, :first_in       => (1321, 1164, 1282)
-  :together, :longest_wait   => (768, 768, 1025)
-  :together, :nearest_expiry => (757, 629, 941)
-  :together, :newest         => (1323, 1319, 2546)
+  :at_once, :first_in        => (3391, 3296, 3391)
+  :at_once, :longest_wait    => (1086, 1047, 1118)
+  :at_once, :nearest_expiry  => (1092, 1039, 1125)
+  :at_once, :newest          => (2462, 2345, 2491)
+  :together, :first_in       => (1302, 1248, 1282)
+  :together, :longest_wait   => (1008, 992, 1025)
+  :together, :nearest_expiry => (917, 896, 941)
+  :together, :newest         => (2677, 2536, 2546)
 }
 
 fn score_on(scenario: Scenario, timing: Timing, order: Order, weeks: Int) -> (Int, Int, Int) {
@@ -168,10 +189,12 @@ fn score_on(scenario: Scenario, timing: Timing, order: Order, weeks: Int) -> (In
 }
 
 test score_on {
-  :paper_chase, :at_once, :first_in, 0  => (147, 141, 151)
-  :surge, :at_once, :newest, 52         => (21, 21, 117)
-  :surge, :at_once, :longest_wait, 65   => (0, 0, 27)
-  :surge, :at_once, :nearest_expiry, 52 => (18, 2, 16)
+  :paper_chase, :at_once, :first_in, 0  => (153, 147, 151)
+  :surge, :at_once, :newest, 52         => (112, 106, 117)
+  :surge, :at_once, :longest_wait, 65   => (22, 19, 27)
+  :surge, :at_once, :nearest_expiry, 52 => (12, 11, 16)
+  :surge, :at_once, :newest, 13         => (4, 4, 17)
+  :surge, :together, :newest, 0         => (21, 6, 6)
 }
 
 test "cases are picked out when it's work that's still to come that will hold them up" {
@@ -183,14 +206,16 @@ test "cases are picked out when it's work that's still to come that will hold th
 test "whoever has been moved up, the warnings agree with what each case's page says" {
   var term = instructed(:paper_chase, each(Timing.all), each(Order.all), 13)
   for id in 0..term.office.cases.size by each(2, 7) { term.make(:set_moved_up(id, true)) }
-  (today, trays) = (term.week(), term.office.trays())
+  (today, forecast) = (term.week(), Forecast(term))
   at_risk = term.office.cases.filter(
     case => case.is_open()
       and case.next_expiry(today) is some(expiry)
       and expiry <= today + 6
-      and foresee(case, term.office.policy.timing, trays, today).loses_everything()
+      and forecast.outlook(case).loses_everything()
   )
-  expect warnings_in(term).map(warning => warning.id).sorted() == at_risk.map(case => case.id)
+  expect warnings_in(term) == at_risk.map(case => case.id)
+  listed = picks_in(term).map(pick => pick.id)
+  expect at_risk.all(case => listed.has(case.id))
 }
 
 // For the first three cases on each day's list: how often moving one up is forecast to save all of
@@ -198,13 +223,13 @@ test "whoever has been moved up, the warnings agree with what each case's page s
 fn rescues(timing: Timing, order: Order) -> (Int, Int) {
   var forecast = 0, saved = 0
   for start in sample_days(timing, order) {
-    for position, warning in warnings_in(start) {
-      if position >= 3 or not warning.moved_up.lost.is_empty() { continue }
+    for position, pick in picks_in(start) {
+      if position >= 3 or not pick.moved_up.lost.is_empty() { continue }
       var term = copy start
-      term.make(:set_moved_up(warning.id, true))
+      term.make(:set_moved_up(pick.id, true))
       forecast += 1
-      later = run_on(term).cases[warning.id]
-      if pieces_lost(start.office.cases[warning.id], start.week(), later) == 0 { saved += 1 }
+      later = run_on(term).cases[pick.id]
+      if pieces_lost(start.office.cases[pick.id], start.week(), later) == 0 { saved += 1 }
     }
   }
 
@@ -212,14 +237,14 @@ fn rescues(timing: Timing, order: Order) -> (Int, Int) {
 }
 
 test rescues {
-  :at_once, :first_in        => (63, 57)
-  :at_once, :longest_wait    => (28, 28)
-  :at_once, :nearest_expiry  => (44, 44)
-  :at_once, :newest          => (53, 49)
-  :together, :first_in       => (52, 49)
-  :together, :longest_wait   => (27, 26)
-  :together, :nearest_expiry => (34, 34)
-  :together, :newest         => (53, 52)
+  :at_once, :first_in        => (63, 56)
+  :at_once, :longest_wait    => (36, 33)
+  :at_once, :nearest_expiry  => (37, 37)
+  :at_once, :newest          => (68, 66)
+  :together, :first_in       => (59, 57)
+  :together, :longest_wait   => (28, 26)
+  :together, :nearest_expiry => (26, 26)
+  :together, :newest         => (72, 71)
 }
 
 // The office can't know this in advance.
@@ -233,15 +258,14 @@ fn is_held_up_in_post(case: Case) -> Bool {
 
 test "if the post is on time, moving up a case saves the evidence that the warning says it would" {
   start = Term(:paper_chase)
-  savable = warnings_in(start).filter(
-    warning => warning.moved_up.lost.is_empty()
-      and not is_held_up_in_post(start.office.cases[warning.id])
+  savable = picks_in(start).filter(
+    pick => pick.moved_up.lost.is_empty() and not is_held_up_in_post(start.office.cases[pick.id])
   )
   expect savable.size > 10
-  for warning in savable {
+  for pick in savable {
     var term = copy start
-    term.make(:set_moved_up(warning.id, true))
+    term.make(:set_moved_up(pick.id, true))
     term.run_until(handover + 13)
-    expect pieces_lost(start.office.cases[warning.id], handover, term.office.cases[warning.id]) == 0
+    expect pieces_lost(start.office.cases[pick.id], handover, term.office.cases[pick.id]) == 0
   }
 }

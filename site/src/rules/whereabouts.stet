@@ -1,6 +1,5 @@
 // Where each open case is held up, and what it has been through.
 import ./case_file { Case }
-import ./outlook { Warning }
 import ./report { repeats_in }
 import ./staff { Desk }
 import ./trays { Trays, desk_for }
@@ -41,8 +40,8 @@ fn mark_of(case: Case, is_warned: Bool) -> Mark {
   if repeats_in(case) > 0 { :repeated } else { :fresh }
 }
 
-pub fn spots(cases: [Case], warnings: [Warning], trays: Trays, now: Int) -> List<Spot> {
-  warned = Set.of(warnings.map(warning => warning.id))
+pub fn spots(cases: [Case], warnings: [Int], trays: Trays, now: Int) -> List<Spot> {
+  warned = Set.of(warnings)
   var found = List<Spot>()
   for case in cases {
     if not case.is_open() { continue }

@@ -3,18 +3,14 @@ import icons { Icon }
 import widgets/dialog
 import ../rules/calendar { day }
 import ../rules/case_file { Case }
-import ../rules/outlook { Outlook, foresee }
+import ../rules/outlook { Outlook, forecast_weeks }
 import ../rules/report { repeats_in }
 import ../rules/timeline { history }
 import ../session
 import ./evidence_chart { EvidenceChart }
 
 pub view CaseDialog(case: Case) {
-  live ahead = if case.is_open() {
-    some(foresee(case, session.term.office.policy.timing, session.trays, session.week))
-  } else {
-    none
-  }
+  live ahead = if case.is_open() { some(session.forecast.outlook(case)) } else { none }
 
   <dialog.Dialog class="case" aria-label="Case {case.id}" on.close={session.close_case()}>
     <header>
@@ -32,7 +28,7 @@ pub view CaseDialog(case: Case) {
       </div>
       <div><dt>"Asked again"</dt><dd>{repeats_in(case).with_noun("time", "times")}</dd></div>
       if @ahead is some(expected) {
-        <div><dt>"Decision forecast"</dt><dd>{day(expected.decision_week)}</dd></div>
+        <div><dt>"Decision forecast"</dt><dd>{decision_date(expected)}</dd></div>
       } else if case.standing_decision() is some(decision) {
         <div>
           <dt>"Outcome"</dt>
@@ -62,10 +58,15 @@ pub view CaseDialog(case: Case) {
   </dialog.Dialog>
 }
 
+fn decision_date(expected: Outlook) -> Text {
+  week = expected.decision_week else return "Not within {forecast_weeks} weeks"
+  day(week)
+}
+
 fn forecast(expected: Outlook) -> Text {
   if expected.held == 0 { return "There's nothing current on file yet." }
   if expected.lost.is_empty() {
-    return "As the trays stand, what's on file will last until the decision."
+    return "If the post is on time, what's on file will last until the decision."
   }
 
   names = expected.lost.map(kind => kind.label.lower_ascii()).join(", ")
@@ -75,7 +76,7 @@ fn forecast(expected: Outlook) -> Text {
     "{expected.lost.size} of {expected.held}"
   }
 
-  "As the trays stand, {amount} on file will expire before the decision: {names}."
+  "If the post is on time, {amount} on file will expire before the decision: {names}."
 }
 
 // A case that's moved up goes to the top of every tray until it's next decided.

@@ -10,7 +10,7 @@ test "a dot opens its case, with each piece of evidence and what's going to expi
   tab = open_tab("/")
   open_callum(tab)
   expect tab.texts(css("dialog h2")) == ["Callum Zielinski Case 996"]
-  expect tab.texts(css(".facts dd"))[..2] == ["24 weeks", "1 time"]
+  expect tab.texts(css(".facts dd")) == ["24 weeks", "1 time", "Not within 26 weeks"]
   expect tab.texts(css(".label small")) == [
     "Expired. In the tray",
     "Expires 25 Jan 2027",
@@ -41,7 +41,7 @@ test "a case can be moved up, and followed to its decision" {
   tab = open_tab("/")
   open_callum(tab)
   tab.click("Move up this case")
-  expect tab.is_visible("As the trays stand, what's on file will last until the decision.")
+  expect tab.is_visible("If the post is on time, what's on file will last until the decision.")
   expect tab.texts(css(".facts dd"))[2] == "18 Jan 2027"
 
   // His income statement is two weeks late, so he has to give his proof of residence again.

@@ -4,7 +4,7 @@ import extra/data_table { DataTable, Query, column }
 import widgets/tabs
 import ../rules/calendar { day }
 import ../rules/case_file { Case }
-import ../rules/outlook { Warning, warning_weeks }
+import ../rules/outlook { Pick, picks, warning_weeks }
 import ../rules/report { quarter, repeats_in, was_waiting }
 import ../rules/whereabouts { station_of }
 import ../session
@@ -45,47 +45,49 @@ data WarningRow {
   wait: Int,
   first_expiry: Int,
   at_stake: Int,
-  saved: Int,
+  kept: Int,
   is_moved_up: Bool,
 }
 
 WarningRow is fields.Fields
 
-fn warning_row(warning: Warning, case: Case, now: Int) -> WarningRow {
+fn warning_row(pick: Pick, case: Case, now: Int) -> WarningRow {
   WarningRow {
     id: case.id,
     name: case.applicant.name,
     wait: case.wait(now),
-    first_expiry: warning.first_expiry,
-    at_stake: warning.in_place.held,
-    saved: warning.pieces_saved(),
+    first_expiry: pick.first_expiry,
+    at_stake: pick.moved_up.held,
+    kept: pick.pieces_kept(),
     is_moved_up: case.is_moved_up,
   }
 }
 
 view Warnings() {
   var query = Query { page_size: 10 }
-  live rows = session.warnings.map(
-    warning => warning_row(warning, session.term.office.cases[warning.id], session.week)
+  live listed = picks(
+    session.term.office.cases, session.forecast, session.term.office.policy.timing, session.trays,
   )
+  live rows =
+    @listed.map(pick => warning_row(pick, session.term.office.cases[pick.id], session.week))
   live columns = [
     column("name", "Applicant"),
     column("wait", "Weeks waited", numeric: true),
     column("first_expiry", "First expiry", numeric: true),
     column("at_stake", "Pieces at stake", numeric: true),
-    column("saved", "Moving up saves", numeric: true),
+    column("kept", "Kept if moved up", numeric: true),
     data_table.actions_column("Move up", width: 140),
   ]
   live table =
     data_table.table(@rows, row => "{row.id}", @columns, @query, on.query: @query = value)
 
   <p class="about">
-    "These people have two or more pieces on file. One expires within {warning_weeks} weeks, and as the trays stand, all of them will before a decision. Moving a case up puts it first at every desk, and others wait for it."
+    "These people have two or more pieces on file. One expires within {warning_weeks} weeks, and if nothing changes, all of them will before a decision. Late post can catch out others. Moving a case up puts it first at every desk, and others wait for it. It stays listed, so that you can take that back."
   </p>
   <data_table.Table
     table={@table}
     label="Cases picked out"
-    empty="Nobody is about to lose everything."
+    empty="Nobody is forecast to lose everything."
   >
     view cell(row, field) {
       match field {

@@ -64,15 +64,15 @@ test "the list of all cases has those decided in the past quarter too" {
 
 test "the last page of warnings has the cases that moving up can't save" {
   tab = open_tab("/")
-  tab.click(css("#cases button", text: "15"))
-  expect tab.texts(css("tbody td:nth-child(5)")) == List.filled(7, "0")
+  tab.click(css("#cases button", text: "16"))
+  expect tab.texts(css("tbody td:nth-child(5)")) == List.filled(3, "0")
 }
 
 test "an office that's coping has no warnings, and says so" {
   tab = open_tab("/")
   tab.click("Change office")
   tab.click("The surge")
-  expect tab.is_visible("Nobody is about to lose everything.")
+  expect tab.is_visible("Nobody is forecast to lose everything.")
 }
 
 fn open_clearance_drive() -> BrowserTab {

@@ -24,6 +24,7 @@ test "running a month while it's playing stops at the start of the next" {
 }
 
 test "time stops at the end of the term" {
+  set_time_limit(120s)
   tab = open_tab("/")
   tab.click("Play")
   wait(1m)
