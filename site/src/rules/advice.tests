@@ -22,5 +22,13 @@ test "a suggestion can always be taken, and taking them all halves the wait in e
   expect played.reading(last_week).waits.average() * 2.0 < alone.reading(last_week).waits.average()
 }
 
+test "a recruit isn't suggested when the term will end before their training does" {
+  var played = Term(:paper_chase)
+  played.make(:set_timing(:together))
+  played.make(:set_order(:nearest_expiry))
+  played.run_until(last_week - 12)
+  expect advice_for(played).suggestion?.move is not some(:recruit(_))
+}
+
 expect advice_for(Term(:clearance_drive)).suggestion?.move == some(Move.set_pace(:steady))
 expect advice_for(Term(:surge)).suggestion?.move == some(Move.recruit(:decisions))
