@@ -1,5 +1,6 @@
 import ./calendar { last_week, next_month }
 import ./outlook
+import ./policy { Order }
 import ./scenario { Scenario }
 
 fn advice_for(played: Term) -> Advice {
@@ -20,6 +21,37 @@ test "a suggestion can always be taken, and taking them all halves the wait in e
   }
 
   expect played.reading(last_week).waits.average() * 2.0 < alone.reading(last_week).waits.average()
+}
+
+// How much a desk could get through in the rest of the term.
+fn work_to_come(played: Term, desk: Desk) -> Int {
+  var staff = copy played.office.staff, total = 0
+  for _ in played.week()..last_week {
+    total += staff.capacity(desk, played.office.policy.pace)
+    staff.pass_week()
+  }
+
+  total
+}
+
+test "in any week, the staff that are suggested for a desk let it do more by the end" {
+  var played = Term(each(Scenario.all)), suggested = 0
+  played.make(:set_timing(:together))
+  played.make(:set_order(each(Order.all)))
+  played.make(:set_pace(:steady))
+  while not played.is_over() {
+    if advise(played, 0).suggestion?.move is some(move)
+        and move is :recruit(desk) | :transfer(_, desk) {
+      var taken = copy played
+      taken.make(move)
+      expect work_to_come(taken, desk) > work_to_come(played, desk)
+      suggested += 1
+    }
+
+    played.run_until(played.week() + 1)
+  }
+
+  expect suggested > 0
 }
 
 test "a recruit isn't suggested when the term will end before their training does" {
