@@ -1,4 +1,5 @@
 // The one thing that the console would point out to the manager this week.
+import ./calendar { last_week }
 import ./staff { Desk, training_weeks }
 import ./term { Move, Term }
 
@@ -59,7 +60,7 @@ fn about_order(played: Term, warnings: Int) -> Advice? {
 // The briefing announces any rise in demand, so the console may plan for it.
 fn about_demand(played: Term) -> Advice? {
   coming = played.scenario.demand(played.week() + half_a_year)
-  if coming <= played.scenario.demand(played.week()) or played.office.staff.posts_left() == 0 {
+  if coming <= played.scenario.demand(played.week()) or not is_worth_recruiting(played) {
     return none
   }
 
@@ -68,6 +69,11 @@ fn about_demand(played: Term) -> Advice? {
     text: "Applications will soon rise to {coming} a week, and a recruit takes {training_weeks} weeks to train. The {desk.name} desk would be the furthest behind.",
     suggestion: Suggestion { label: "Train a recruit there", move: :recruit(desk) },
   }
+}
+
+// Training slows a desk, so a recruit should have as long again to make up for it.
+fn is_worth_recruiting(played: Term) -> Bool {
+  played.office.staff.posts_left() > 0 and last_week - played.week() >= 2 * training_weeks
 }
 
 // How many applications a week the desk could keep up with, once everyone there is trained.
@@ -96,7 +102,7 @@ fn about_staff(played: Term) -> Advice {
     }
   }
 
-  if not played.allows(:recruit(desk)) {
+  if not is_worth_recruiting(played) {
     return Advice { text: "{fact} Is there a desk that can spare someone?" }
   }
 
