@@ -47,6 +47,17 @@ test "going back a month forgets what came after" {
   expect figures(tab) == expected_figures(term_after(13, [:set_order(:nearest_expiry)]))
 }
 
+test "a slip from Undo to the button beside it doesn't lose the month's changes" {
+  tab = open_tab("/")
+  run_months(tab, 1)
+  tab.click("Careful")
+  tab.click("Oldest case")
+  tab.click("Back a month")
+  expect tab.has_text(css("dialog"), "2 changes will be lost.")
+  tab.click("Cancel")
+  expect tab.is_visible("February 2027") and tab.is_checked("Careful")
+}
+
 test "a second tab follows the first" {
   first = open_tab("/")
   second = open_tab("/")
