@@ -1,4 +1,5 @@
-import test_tabs { css, open_tab, wait }
+import json
+import test_tabs { BrowserTab, css, open_tab, wait }
 import ./views/reading { add_staff, expected_figures, figures, run_months, term_after }
 
 with test_tabs
@@ -56,6 +57,33 @@ test "a slip from Undo to the button beside it doesn't lose the month's changes"
   expect tab.has_text(css("dialog"), "2 changes will be lost.")
   tab.click("Cancel")
   expect tab.is_visible("February 2027") and tab.is_checked("Careful")
+}
+
+fn saved_changes(tab: BrowserTab) -> Int {
+  json.decode<Save>(tab.stored(:local, "term") else "").log.size
+}
+
+test "at any point in a term, only Undo takes a change away without asking" {
+  weeks = each(104, 6, 4, 0)
+  var played = term_after(weeks, [:set_pace(:careful)])
+  played.make(:set_pace(:brisk))
+  tab = open_tab("/")
+  tab.store(:local, "term", json.encode(Save.of(played)))
+  tab.reload()
+  clicks: List<List<Text>> = [
+    ["Change office", "The surge"],
+    ["Change office", "The paper chase, from the start"],
+    ["Back a month"],
+    ["Try again"],
+    ["Run a month"],
+    ["Play"],
+  ]
+  for labels in clicks {
+    if tab.count(labels[0]) == 0 or tab.is_disabled(labels[0]) { continue }
+    for label in labels { tab.click(label) }
+    if tab.count(css("dialog")) > 0 { tab.click("Cancel") }
+    expect saved_changes(tab) == played.log.size
+  }
 }
 
 test "a second tab follows the first" {
