@@ -34,24 +34,29 @@ fn run_out(take untouched: Term) -> Term {
   untouched
 }
 
-pub action take_over(next: Scenario) {
+pub fn take_over(next: Scenario) {
+  ask_and_go_to(Save { scenario: next }, "Leave this term?", "Leave it")
+}
+
+// It asks only if some of the manager's changes would be lost, and again if another tab changes
+// them while the question is open.
+action ask_and_go_to(other: Save, question: Text, accept: Text) {
   skip if running
 
   @is_playing = false
-  has_work_to_lose = not @term.log.is_empty() and not @term.is_over()
-  if has_work_to_lose {
-    detail = "What you've done in this office will be lost."
-    if not await dialog.confirm(
-      "Leave this term?",
-      detail: detail,
-      accept: "Leave it",
-      is_destructive: true,
-    ) {
+  loop {
+    asked_about = Save.of(@term)
+    lost = asked_about.moves_missing_from(other)
+    if lost == 0 { break }
+    detail = "{lost.with_noun("change", "changes")} will be lost."
+    if not await dialog.confirm(question, detail: detail, accept: accept, is_destructive: true) {
       return
     }
+
+    if @term.log == asked_about.log { break }
   }
 
-  go_to(Save { scenario: next })
+  go_to(other)
 }
 
 pub fn make(move: Move) {
@@ -79,7 +84,7 @@ pub fn undo() {
 }
 
 pub fn go_back_a_month() {
-  if @a_month_earlier is some(earlier) { go_to(earlier) }
+  if @a_month_earlier is some(earlier) { ask_and_go_to(earlier, "Go back a month?", "Go back") }
 }
 
 pub fn run_month() {

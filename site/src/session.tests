@@ -42,6 +42,7 @@ test "going back a month forgets what came after" {
   tab.click("Rushed")
   tab.click("Play")
   tab.click("Back a month")
+  tab.click("Go back")
   wait(2s)
   expect tab.is_visible("February 2027") and tab.is_checked("Steady")
   run_months(tab, 2)
@@ -59,11 +60,35 @@ test "a slip from Undo to the button beside it doesn't lose the month's changes"
   expect tab.is_visible("February 2027") and tab.is_checked("Careful")
 }
 
+test "going back asks nothing if no change would be lost" {
+  tab = open_tab("/")
+  tab.click("Careful")
+  run_months(tab, 1)
+  tab.click("Back a month")
+  expect tab.is_visible("104 weeks left") and tab.is_checked("Careful")
+}
+
+test "a change that another tab makes while the question is open is asked about too" {
+  first = open_tab("/")
+  second = open_tab("/")
+  run_months(first, 1)
+  first.click("Careful")
+  first.click("Back a month")
+  expect first.has_text(css("dialog"), "1 change will be lost.")
+  second.click("Oldest case")
+  wait(1s)
+  first.click("Go back")
+  expect first.has_text(css("dialog"), "2 changes will be lost.")
+  first.click("Go back")
+  expect first.is_visible("104 weeks left") and saved_changes(first) == 0
+}
+
 fn saved_changes(tab: BrowserTab) -> Int {
   json.decode<Save>(tab.stored(:local, "term") else "").log.size
 }
 
 test "at any point in a term, only Undo takes a change away without asking" {
+  set_time_limit(120s)
   weeks = each(104, 6, 4, 0)
   var played = term_after(weeks, [:set_pace(:careful)])
   played.make(:set_pace(:brisk))

@@ -32,6 +32,18 @@ pub fn Save.a_month_earlier(self) -> Save? {
   Save { ..self, week, log: @log.filter(entry => entry.week <= week) }
 }
 
+// How many of these moves would be lost by going to the other save.
+pub fn Save.moves_missing_from(self, other: Save) -> Int {
+  var shared = 0
+  while other.scenario == @scenario
+      and shared < @log.size
+      and other.log.get(shared) == @log[shared] {
+    shared += 1
+  }
+
+  @log.size - shared
+}
+
 test "a save that was written by hand still gives a term" (save: Save) {
   expect handover <= save.restore().week() <= last_week
 }

@@ -48,6 +48,7 @@ test "a term that goes well ends with its totals, and can be tried again" {
 
   expect tab.has_text(css(".summary"), "the {figures(tab)[2]} who are still waiting")
   tab.click("Try again")
+  tab.click("Leave it")
   expect tab.is_visible("104 weeks left") and tab.is_checked("First in the tray")
 }
 
