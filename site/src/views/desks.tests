@@ -1,4 +1,4 @@
-import test_tabs { BrowserTab, css, open_tab }
+import test_tabs { BrowserTab, css, open_tab, role, wait }
 import ./reading { add_staff, expected_figures, figures, run_months, term_after }
 
 with test_tabs
@@ -36,4 +36,12 @@ test "recruits slow a desk down, and there are only three posts" {
   tab.press("escape")
   run_months(tab, 4)
   expect weekly_rates(tab)[0] == "112 a week"
+}
+
+test "the keyboard can bring up how long a recruit has left in training" {
+  tab = open_tab("/")
+  add_staff(tab, "Requests", "Train a recruit")
+  tab.press("shift+tab")
+  wait(1s)
+  expect tab.texts(role(:tooltip)) == ["In training for 16 more weeks"]
 }

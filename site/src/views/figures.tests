@@ -32,6 +32,15 @@ test "pointing at a week to come shows where the office is heading, until the po
   expect figures(tab) == expected_figures(term_after(0))
 }
 
+test "the keys read an earlier week from the charts, until the focus leaves" {
+  tab = open_tab("/")
+  run_months(tab, 1)
+  tab.press_in(css(".cards"), "left")
+  expect figures(tab) == expected_figures(term_after(3))
+  tab.press("tab")
+  expect figures(tab) == expected_figures(term_after(4))
+}
+
 test "a chart marks each week in which the manager changed something" {
   tab = open_tab("/")
   run_months(tab, 1)
