@@ -1,5 +1,5 @@
 import test_tabs { css, open_tab, wait }
-import ./views/reading { run_months }
+import ./views/reading { add_staff, run_months }
 
 with test_tabs
 
@@ -11,6 +11,16 @@ test "the page explains itself, and stops the clock to do it" {
   wait(5s)
   tab.click("Back to the office")
   expect tab.count(css("dialog")) == 0 and tab.is_visible("104 weeks left")
+}
+
+// Someone who's at full speed has the usual look, so their tooltip adds nothing.
+test "every tooltip that has something to tell is on an element that the keyboard reaches" {
+  tab = open_tab("/")
+  add_staff(tab, "Requests", "Train a recruit")
+  add_staff(tab, "Appeals", "Move someone from Decisions")
+  tab.click("Open case 996, Callum Zielinski")
+  expect tab.count(css("[data-tip]:not(.settled)")) >= 4
+  expect tab.count(css("[data-tip]:not(.settled):not(button):not([tabindex='0'])")) == 0
 }
 
 test "it fits a phone and a tablet, from the first day to the last" {

@@ -41,6 +41,23 @@ test "the keys read an earlier week from the charts, until the focus leaves" {
   expect figures(tab) == expected_figures(term_after(4))
 }
 
+test "the keys reach every week on the charts, and stop at each end" {
+  tab = open_tab("/")
+  shows = tab.texts(css(".note"))
+  tab.press_in(css(".cards"), "home")
+  tab.press("left")
+  for week in first_reading..=last_week {
+    expect tab.has_text(css(".note"), "Week of {calendar.day(week)}.")
+    tab.press("right")
+  }
+
+  expect tab.has_text(css(".note"), "Week of 1 Jan 2029.")
+  tab.press("escape")
+  expect tab.texts(css(".note")) == shows
+  tab.press("end")
+  expect tab.has_text(css(".note"), "Week of 1 Jan 2029.")
+}
+
 test "a chart marks each week in which the manager changed something" {
   tab = open_tab("/")
   run_months(tab, 1)
