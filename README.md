@@ -12,6 +12,7 @@ It's a web page with no server, written in Stet. Stet's pages are experimental, 
 
 - **Run a month**, or press **Play**. There are three offices to take over, and three targets to meet by the end.
 - Set when evidence is asked for, which cases go first, and the pace of reviews. **Add staff** moves someone to a desk, or trains one of three recruits.
+- Point at a chart to read another week, or tab to the charts and use the arrow keys.
 - Each dot is a person who's waiting. Pick one, or a name in the lists, to see their evidence over time.
 - The first list has the cases that are about to need everything again. **Move up** puts one first at every desk. If that saves it, it stays listed but is no longer counted.
 - The term is kept in your browser. You can undo this week's changes, or go back a month, which forgets the changes made since. The page asks first if going back, or starting again, would lose any.

@@ -40,7 +40,11 @@ view DeskCard(desk: Desk) {
 view Worker(person: Person) {
   live (look, description) = describe(person)
 
-  <li class={@look} data-tip={@description}>
+  <li
+    class={@look}
+    data-tip={@description}
+    tabindex={if person.standing == :settled { none } else { some(0) }}
+  >
     <Icon
       name={if person.standing is :training(_) { icons.graduation_cap } else { icons.user_round }}
     />

@@ -1,4 +1,7 @@
-.cards { display: grid; grid-template-columns: repeat(5, 1fr); gap: var(--gap-between); }
+.cards { position: relative; display: grid; grid-template-columns: repeat(5, 1fr); gap: var(--gap-between); scroll-margin-top: 6rem; }
+
+/* The hint takes no room, or the page would move under the click that takes the focus away. */
+.cards:focus-visible::after { content: "← → pick a week"; position: absolute; top: -0.7rem; left: 50%; translate: -50%; padding: 0 0.5rem; border-radius: var(--radius); background: var(--primary); color: var(--primary-foreground); font-size: 0.78rem; }
 
 article { padding: 0.7rem 0.85rem 0.5rem; }
 h2 { font: 600 0.82rem var(--font-sans); color: var(--muted-foreground); }

@@ -10,14 +10,37 @@ const plot_left = 32.0
 const plot_top = 6.0
 const plot_bottom = 84.0
 
-// The week under the pointer, which all the charts show together.
+// The week that the pointer or the keys have picked, which all the charts show together.
 var pointed_week: Int? = none
 
 live shown_week = @pointed_week else session.week
 
+// Returns false if the key isn't one for the charts.
+fn pick_week(key: Str) -> Bool {
+  @pointed_week = match key {
+    "ArrowLeft" => max(@shown_week - 1, first_reading)
+    "ArrowRight" => min(@shown_week + 1, last_week)
+    "Home" => first_reading
+    "End" => last_week
+    "Escape" => none
+    else => return false
+  }
+
+  true
+}
+
 pub view Figures() {
   <section class="figures" aria-label="Figures">
-    <div class="cards">
+    <div
+      class="cards"
+      tabindex="0"
+      role="group"
+      aria-label="Charts. The left and right arrows pick a week."
+      on.keydown={
+        if not event.alt and not event.meta and pick_week(event.key) { event.prevent_default() }
+      }
+      on.blur={@pointed_week = none}
+    >
       for measure in Measure.all { <Figure measure={measure}/> }
     </div>
     <p class="key">
