@@ -76,7 +76,7 @@ fn forecast(expected: Outlook) -> Text {
     "{expected.lost.size} of {expected.held}"
   }
 
-  "If the post is on time, {amount} on file will expire before the decision: {names}."
+  "If nothing changes, {amount} on file will expire before the decision: {names}."
 }
 
 // A case that's moved up goes to the top of every tray until it's next decided.
