@@ -1,3 +1,5 @@
+import ./measures { Measure }
+
 test "a target is met in the week that its figure is just at the limit, and not a week later" {
   var term = Term(:surge)
   while term.reading(term.week()).waits.longest < 52 and not term.is_over() {
@@ -7,4 +9,15 @@ test "a target is met in the week that its figure is just at the limit, and not 
   expect Target.longest_wait.figure_text(term) == "52" and Target.longest_wait.is_met(term)
   term.run_until(term.week() + 1)
   expect Target.longest_wait.figure_text(term) == "53" and not Target.longest_wait.is_met(term)
+}
+
+test "an average that's halfway between two figures reads the same as a target and on its chart" {
+  var term = Term(:clearance_drive)
+  term.make(:set_order(:nearest_expiry))
+  term.make(:set_pace(:brisk))
+  term.run_until(term.week() + 27)
+  reading = term.reading(term.week())
+  expect reading.waits.total * 20 == reading.waits.people * 423
+  expect Target.average_wait.figure_text(term) == "21.2"
+  expect Measure.average_wait.format(Measure.average_wait.of(reading)) == "21.2"
 }
