@@ -1,4 +1,7 @@
 import ./measures { Measure }
+import ./policy { Order, Timing }
+import ./scenario { Scenario }
+import ./verdict { Pace }
 
 test "a target is met in the week that its figure is just at the limit, and not a week later" {
   var term = Term(:surge)
@@ -20,4 +23,17 @@ test "an average that's halfway between two figures reads the same as a target a
   expect reading.waits.total * 20 == reading.waits.people * 423
   expect Target.average_wait.figure_text(term) == "21.2"
   expect Measure.average_wait.format(Measure.average_wait.of(reading)) == "21.2"
+}
+
+test "in every week under any instructions, the targets and the charts give the same waits" {
+  var term = Term(each(Scenario.all))
+  term.make(:set_timing(each(Timing.all)))
+  term.make(:set_order(each(Order.all)))
+  term.make(:set_pace(each(Pace.all)))
+  while not term.is_over() {
+    term.run_until(term.week() + 1)
+    reading = term.reading(term.week())
+    expect [Target.average_wait, :longest_wait].map(target => target.figure_text(term))
+      == [Measure.average_wait, :longest_wait].map(measure => measure.format(measure.of(reading)))
+  }
 }
