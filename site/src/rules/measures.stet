@@ -11,7 +11,7 @@ pub table Measure | label: Str             | unit: Str   | decimals: Int {
 
 pub fn Measure.of(self, reading: Report) -> F64 {
   match self {
-    :average_wait => reading.waits.average()
+    :average_wait => reading.waits.rounded_average()
     :longest_wait => F64(reading.waits.longest)
     :still_waiting => F64(reading.waits.open)
     :repeats => F64(reading.repeats)

@@ -71,6 +71,9 @@ pub fn Waits.average(self) -> F64 {
   if @people == 0 { 0.0 } else { F64(@total) / F64(@people) }
 }
 
+// The average as it's shown and judged, to one decimal place.
+pub fn Waits.rounded_average(self) -> F64 { (@average() * 10.0).round() / 10.0 }
+
 // Covers the weeks worked from `since` up to `now`. Post is opened and requests are raised as a
 // week begins, so for those it covers the weeks after `since`, and `now` too.
 pub fn Report.new(cases: [Case], since: Int, now: Int) -> Report {

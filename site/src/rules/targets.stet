@@ -12,7 +12,7 @@ pub table Target  | label: Str                               | limit: Int {
 pub fn Target.figure(self, term: Term) -> F64 {
   waits = term.reading(term.week()).waits
   match self {
-    :average_wait => (waits.average() * 10.0).round() / 10.0
+    :average_wait => waits.rounded_average()
     :longest_wait => F64(waits.longest)
     :wrongly_refused => F64(term.totals().wrongly_refused)
   }

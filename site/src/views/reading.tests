@@ -37,8 +37,8 @@ pub fn expected_figures(played: Term) -> List<Text> {
     if case.decisions.size > 1 and last.outcome == :awarded { overturned += 1 }
   }
 
-  average = F64(waits.sum()) / F64(waits.size)
-  [average.to_fixed(1)] + [waits.max() else 0, open, repeats, overturned].map(n => n.with_commas())
+  tenths = (waits.sum() * 20 + waits.size) / (waits.size * 2)
+  ["{tenths / 10}.{tenths % 10}"] + [waits.max() else 0, open, repeats, overturned].map(n => n.with_commas())
 }
 
 // The weeks in which the case was asked for something that it had given before.
