@@ -21,6 +21,10 @@ pub type Case {
 }
   // Nothing that's required is ever waived.
   claim @needs.map(need => need.kind) == required(@applicant)
+  // That's one of every kind, but a specialist's report only for those who need one.
+  claim every kind: Kind {
+    @needs.any(need => need.kind == kind) == (kind != :specialist or @applicant.needs_specialist)
+  }
   // Every decision was made while all of that evidence was current.
   claim every decision in @decisions {
     every need in @needs { was_current(need, decision.week) }
@@ -126,6 +130,9 @@ pub fn Case.send_request(edit self, need: Size, week: Int) {
 }
 
 pub fn Case.receive(edit self, need: Size, week: Int) {
+  // Plans and warnings go by the fresh piece, which has its whole life from the week that it came.
+  claim @needs[need].expiry() == some(week + @needs[need].kind.life)
+
   request = @needs[need].request else panic("only evidence that was asked for can come")
   @needs[need].deliveries.push(Delivery { raised: request.raised, received: week })
   @needs[need].request = none

@@ -56,7 +56,12 @@ pub fn Term.week(self) -> Int { @office.week }
 
 pub fn Term.is_over(self) -> Bool { @week() >= last_week }
 
-pub fn Term.reading(self, week: Int) -> Report { @readings[week - first_reading] }
+pub fn Term.reading(self, week: Int) -> Report {
+  // This week's is the one that's known to count everyone who's still waiting.
+  claim if week == @office.week { @readings.last() == some(result) }
+
+  @readings[week - first_reading]
+}
 
 // The figures since the handover.
 pub fn Term.totals(self) -> Report {

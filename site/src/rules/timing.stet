@@ -16,6 +16,9 @@ pub fn first_week_together(prospects: [Prospect], now: Int) -> Int {
   claim result >= now and can_be_together(prospects, now, result)
   claim every week in now..result { not can_be_together(prospects, now, week) }
 
+  // Nobody is kept waiting after the last piece that they need could have come.
+  claim result == now or any prospect in prospects { now + prospect.lead == result }
+
   var week = now
   while not can_be_together(prospects, now, week) { week += 1 }
   week

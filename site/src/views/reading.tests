@@ -38,7 +38,8 @@ pub fn expected_figures(played: Term) -> List<Text> {
   }
 
   tenths = (waits.sum() * 20 + waits.size) / (waits.size * 2)
-  ["{tenths / 10}.{tenths % 10}"] + [waits.max() else 0, open, repeats, overturned].map(n => n.with_commas())
+  ["{tenths / 10}.{tenths % 10}"]
+    + [waits.max() else 0, open, repeats, overturned].map(n => n.with_commas())
 }
 
 // The weeks in which the case was asked for something that it had given before.
