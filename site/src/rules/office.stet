@@ -1,5 +1,6 @@
 // The whole office, and what happens in it from one week to the next.
 import ./case_file { Case, carries_on }
+import ./evidence { Need }
 import ./planner { follows_plan }
 import ./policy { Policy }
 import ./staff { Desk, Staff }
@@ -87,6 +88,9 @@ pub fn Office.pass_week(edit self, demand: Int) {
   // An appeal reopens its case as soon as it's due, so no wait is hidden by losing one.
   claim lodges_appeals(@world, @week, old @cases, @cases)
 
+  // Evidence is never made up, renewed or misdated.
+  claim only_receives(@week, old @cases, @cases)
+
   // No decision is backdated to a week in which its evidence was still good.
   claim every id, case in @cases {
     every decision in case.decisions {
@@ -135,6 +139,40 @@ spec fn lodges_appeals(world: World, week: Int, before: [Case], after: [Case]) -
   }
 }
 
+// Any evidence that's new in `after` had been asked for, and is dated that week.
+spec fn only_receives(week: Int, before: [Case], after: [Case]) -> Bool {
+  every id, case in after {
+    if id < before.size {
+      every i, need in case.needs { only_answers(week, before[id].needs[i], need) }
+    } else {
+      every need in case.needs { need.deliveries.is_empty() }
+    }
+  }
+}
+
+spec fn only_answers(week: Int, before: Need, after: Need) -> Bool {
+  every n, delivery in after.deliveries {
+    if n >= before.deliveries.size { before.request is not none and delivery.received == week }
+  }
+}
+
+// No evidence has been added to any case.
+pub spec fn same_evidence(before: [Case], after: [Case]) -> Bool {
+  before.size == after.size and every id, case in before {
+    every i, need in case.needs { after[id].needs[i].deliveries == need.deliveries }
+  }
+}
+
+// No evidence has come, and nothing more has been asked for.
+spec fn no_new_evidence(before: [Case], after: [Case]) -> Bool {
+  before.size == after.size and every id, case in before {
+    every i, need in case.needs {
+      later = after[id].needs[i]
+      later.deliveries == need.deliveries and if need.request is none { later.request is none }
+    }
+  }
+}
+
 // No case has been added, decided or appealed.
 pub spec fn same_records(before: [Case], after: [Case]) -> Bool {
   before.size == after.size and every id, case in before {
@@ -156,6 +194,7 @@ spec fn only_decides(week: Int, pace: Pace, before: [Case], after: [Case]) -> Bo
 
 fn Office.work(edit self) {
   claim only_decides(@week, @policy.pace, old @cases, @cases)
+  claim no_new_evidence(old @cases, @cases)
 
   trays = @trays()
   for desk in Desk.all {
@@ -166,7 +205,7 @@ fn Office.work(edit self) {
 }
 
 fn Office.send_request(edit self, id: Size, need: Size) {
-  claim same_records(old @cases, @cases)
+  claim same_records(old @cases, @cases) and no_new_evidence(old @cases, @cases)
 
   @cases[id].send_request(need, @week)
   asked = @cases[id].needs[need]
@@ -181,6 +220,7 @@ fn Office.send_request(edit self, id: Size, need: Size) {
 
 fn Office.decide(edit self, id: Size) {
   claim only_decides(@week, @policy.pace, old @cases, @cases)
+  claim no_new_evidence(old @cases, @cases)
 
   _ = @cases[id].decide(@week, @policy.pace) else panic("only a ready case is put up for decision")
   if @world.weeks_until_appeal(@cases[id]) is some(weeks) {
@@ -192,6 +232,7 @@ fn Office.open_post(edit self) {
   claim @cases.size == old @cases.size
   claim every id, before in old @cases { @cases[id].decisions == before.decisions }
   claim lodges_appeals(@world, @week, old @cases, @cases)
+  claim only_receives(@week, old @cases, @cases)
 
   now = @week
   arrived = @post.filter(letter => letter.due <= now)
@@ -203,6 +244,13 @@ fn Office.open_post(edit self) {
         and case.decisions == before.decisions
         and (case.appeals == before.appeals
           or case.is_open() and case.appeals == before.appeals + [now])
+    }
+
+    invariant every id, before in old @cases {
+      every i, need in @cases[id].needs {
+        only_answers(now, before.needs[i], need)
+          and if before.needs[i].request is none { need.request is none }
+      }
     }
 
     invariant every opened in arrived[..at] {
@@ -224,7 +272,9 @@ fn Office.take_applications(edit self, demand: Int) {
     if id < old @cases.size {
       identical(case, (old @cases)[id])
     } else {
-      case.applied == @week and case.decisions.is_empty()
+      case.applied == @week
+        and case.decisions.is_empty()
+        and every need in case.needs { need.deliveries.is_empty() }
     }
   }
 
@@ -235,7 +285,7 @@ fn Office.take_applications(edit self, demand: Int) {
 }
 
 fn Office.raise_requests(edit self) {
-  claim same_records(old @cases, @cases)
+  claim same_records(old @cases, @cases) and same_evidence(old @cases, @cases)
 
   // Each open case follows its plan, made for the timing that's set and the trays as they stand.
   claim every id, before in old @cases {

@@ -91,6 +91,7 @@ pub fn raise_due(edit case: Case, timing: Timing, trays: Trays, now: Int) {
 
   claim carries_on(old case, case)
   claim case.decisions == old case.decisions and case.appeals == old case.appeals
+  claim every i, need in old case.needs { case.needs[i].deliveries == need.deliveries }
 
   for need, week in plan(case, timing, trays, now) {
     if week == some(now) { case.raise_request(need, now) }

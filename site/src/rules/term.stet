@@ -1,6 +1,6 @@
 // A manager's two years in one office: what they did, and what the figures were each week.
 import ./calendar { handover, last_week }
-import ./office { Office, keeps_cases, reviews_at, same_records }
+import ./office { Office, keeps_cases, reviews_at, same_evidence, same_records }
 import ./policy { Order, Policy, Timing }
 import ./report { Report, quarter, waits }
 import ./scenario { Scenario }
@@ -102,6 +102,9 @@ fn Term.pass_week(edit self) {
 pub fn Term.make(edit self, move: Move) {
   // No move opens a case or closes one, or changes anyone's wait.
   claim @office.week == old @office.week and same_records(old @office.cases, @office.cases)
+
+  // Nor does one supply or renew any evidence.
+  claim same_evidence(old @office.cases, @office.cases)
 
   // The instructions are the ones that the manager last gave.
   claim @office.policy
