@@ -88,6 +88,9 @@ pub fn Office.pass_week(edit self, demand: Int) {
   // An appeal reopens its case as soon as it's due, so no wait is hidden by losing one.
   claim lodges_appeals(@world, @week, old @cases, @cases)
 
+  // Every case that a desk has room to decide this week is decided.
+  claim if (old self).trays() returns waiting { decides_in_turn(waiting, old @cases, @cases) }
+
   // Evidence is never made up, renewed or misdated.
   claim only_receives(@week, old @cases, @cases)
 
@@ -100,11 +103,13 @@ pub fn Office.pass_week(edit self, demand: Int) {
   }
 
   @work()
+  spec worked = @cases
   @week += 1
   @staff.pass_week()
   @open_post()
   @take_applications(demand)
   @raise_requests()
+  prove every id, case in worked { @cases[id].decisions == case.decisions }
 }
 
 // No case is dropped, and none has its first application moved or its record rewritten.
@@ -135,6 +140,19 @@ spec fn lodges_appeals(world: World, week: Int, before: [Case], after: [Case]) -
   before.size <= after.size and every id, case in before {
     if appeal_week(world, case) is some(due) and due <= week {
       after[id].is_open() and after[id].appeals == case.appeals + [week]
+    }
+  }
+}
+
+spec fn decides_in_turn(trays: Trays, before: [Case], after: [Case]) -> Bool {
+  every desk: Desk { decides_all(trays.at(desk).this_week(), before, after) }
+}
+
+spec fn decides_all(tasks: [Task], before: [Case], after: [Case]) -> Bool {
+  every task in tasks {
+    if task.need is none {
+      task.case < before.size <= after.size
+        and after[task.case].decisions.size > before[task.case].decisions.size
     }
   }
 }
@@ -195,10 +213,22 @@ spec fn only_decides(week: Int, pace: Pace, before: [Case], after: [Case]) -> Bo
 fn Office.work(edit self) {
   claim only_decides(@week, @policy.pace, old @cases, @cases)
   claim no_new_evidence(old @cases, @cases)
+  claim if (old self).trays() returns waiting { decides_in_turn(waiting, old @cases, @cases) }
 
   trays = @trays()
-  for desk in Desk.all {
-    for task in trays.at(desk).this_week() {
+  for done, desk in Desk.all {
+    invariant every earlier in Desk.all[..done] {
+      decides_all(trays.at(earlier).this_week(), old @cases, @cases)
+    }
+
+    tasks = trays.at(desk).this_week()
+    for at, task in tasks {
+      invariant every earlier in Desk.all[..done] {
+        decides_all(trays.at(earlier).this_week(), old @cases, @cases)
+      }
+
+      invariant decides_all(tasks[..at], old @cases, @cases)
+
       if task.need is some(need) { @send_request(task.case, need) } else { @decide(task.case) }
     }
   }
@@ -221,6 +251,7 @@ fn Office.send_request(edit self, id: Size, need: Size) {
 fn Office.decide(edit self, id: Size) {
   claim only_decides(@week, @policy.pace, old @cases, @cases)
   claim no_new_evidence(old @cases, @cases)
+  claim id < @cases.size and @cases[id].decisions.size > (old @cases)[id].decisions.size
 
   _ = @cases[id].decide(@week, @policy.pace) else panic("only a ready case is put up for decision")
   if @world.weeks_until_appeal(@cases[id]) is some(weeks) {
