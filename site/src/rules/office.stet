@@ -216,17 +216,9 @@ fn Office.work(edit self) {
   claim if (old self).trays() returns waiting { decides_in_turn(waiting, old @cases, @cases) }
 
   trays = @trays()
-  for done, desk in Desk.all {
-    invariant every earlier in Desk.all[..done] {
-      decides_all(trays.at(earlier).this_week(), old @cases, @cases)
-    }
-
+  for desk in Desk.all {
     tasks = trays.at(desk).this_week()
     for at, task in tasks {
-      invariant every earlier in Desk.all[..done] {
-        decides_all(trays.at(earlier).this_week(), old @cases, @cases)
-      }
-
       invariant decides_all(tasks[..at], old @cases, @cases)
 
       if task.need is some(need) { @send_request(task.case, need) } else { @decide(task.case) }
