@@ -8,6 +8,12 @@ It's a web page with no server, written in Stet. Stet's pages are experimental, 
     stet prove          # proves the claims
     stet test           # runs the tests, some of them in Chromium
 
+## Questions for the owner
+
+- **Should a case keep the pace that was in force when it was first ready?** It gets the pace that's in force when it's reached. So if its evidence expires in the tray and you then speed up reviews, it can be refused where it would have been awarded. The expiry isn't the reason for the refusal, but it can be why the case met that pace. Keeping the earlier pace would prevent that, and a change of pace would then take months to work through.
+- **Should someone who's been refused count as still waiting until it's too late to appeal?** They count as closed until their appeal arrives, three to seven weeks later, and then the weeks in between count too. Counting them sooner would also count those who never appeal.
+- **Should timed requests allow for work that isn't in a tray yet?** They go by the trays as they stand, so now and then one piece expires before the last has come. Planning by the forecast might prevent that, but would change every timed term's figures.
+
 ## Using it
 
 - **Run a month**, or press **Play**. There are three offices to take over, and three targets to meet by the end.
@@ -21,17 +27,17 @@ It's a web page with no server, written in Stet. Stet's pages are experimental, 
 
 | Rule | Proved | Only tested |
 |-|-|-|
-| A case is decided only while all its required evidence is current. | Every decision on a case falls in a week when each required piece was current. None is waived, no decision is backdated, and the date on which a piece came is never changed. Every ready case is put in a tray, and one that's put up for decision gets one. | That a piece is dated the week that it comes. That each desk works through its tray in the chosen order, and no case is left with nothing on its way. |
+| A case is decided only while all its required evidence is current. | Every decision on a case falls in a week when each required piece was current. None is waived, and no decision is backdated. A piece is added only if it was asked for, is dated the week that it's added, and keeps that date. Every ready case is put in a tray, and each one that its desk has room for is decided that week. | That a piece comes only once its request has been sent and the post has taken its time. That a tray's order is the one that you chose, and no case is left with nothing on its way. |
 | Nobody is refused because the office let evidence expire. | Only a decision closes a case. Its outcome follows from the person's merits, and the pace or stage of appeal that it's reviewed at, and from nothing else. Every first review is at the pace that you last set, whether or not the case was moved up. Anyone who qualifies wins a final appeal. | That the page's buttons set the pace that they name. At one pace, everyone gets the same decisions in a clogged office as in one with no queues. |
 | Waiting time runs from the first application, through every appeal. | Everyone who applies gets a case, whose clock starts in the week that they came. A wait is counted from then, to now or to the decision that stands. No passing week, appeal or move of yours drops a case or shifts its clock. An appeal that's due reopens its case that week, and how a refusal was reached has no bearing on whether one comes. | How many people appeal, and that no appeal comes early. That a reload or an undo brings back the same clocks. The waits that the page shows. |
 | Reported waits include cases still open. | Each week's count, total and longest wait take in every open case, and those decided in the past 13 weeks. The totals at the end do the same for the whole term. The average is the total over the count, and a past week's figures are never rewritten. | That the figures, charts and targets on the page show those numbers. |
 
 Two more things are proved:
 
-- **Timed requests.** Each is planned to be due in the first week in which all the evidence could be current, allowing for the work that's ahead of it in its tray and for the post's usual time. When the office raises requests, it raises just those that are planned for that week. That it does so every week is only tested, and so is who counts as ahead. The plan is an expectation: the post can be late, and while a tray is growing, the other pieces come too early.
+- **Timed requests.** Each is planned to be due in the first week in which all the evidence could be current, allowing for the work that's ahead of it in its tray and for the post's usual time. When the office raises requests, it raises just those that are planned for that week. That it does so every week is only tested, and so is who counts as ahead. A closed case never has a request left in a tray. The plan is an expectation: the post can be late, and while a tray is growing, the other pieces come too early.
 - **A fair comparison.** The same people apply in the same weeks, with the same merits, whatever you do.
 
-The proofs are about calls that return, so they don't rule out a panic or an endless loop. They also assume that the code that a claim calls returns, such as the random draws of who applies and appeals. A few things are checked at run time, and panic if they fail: that only a ready case is put up for decision, that only evidence that was asked for comes, and that only a refusal is appealed.
+The proofs are about calls that return, so they don't rule out a panic or an endless loop. They also assume that the code that a claim calls returns, such as the random draws of who applies and appeals. A few things are checked at run time, and panic if they fail: that only a ready case is put up for decision, that only evidence that was asked for comes, that only an open case is asked for any, and that only a refusal is appealed.
 
 Everything else is only tested: the counts of repeats and overturned decisions, staffing, advice, saving, the forecasts, and what the page draws. audit.tests checks each week's work, post and appeals against a slow model, under all 32 sets of instructions and under random changes.
 
@@ -52,7 +58,7 @@ Tests hold each figure here. They give each of the three offices its instruction
 | Timed together | Nearest expiry | 896 of 917 (98%) | 896 of 941 (95%) | 26 of 26 |
 | Timed together | Newest case | 2,536 of 2,677 (95%) | 2,536 of 2,546 (100%) | 71 of 72 |
 
-The last column is for the first three cases on each list, moved up one at a time. Until a case is moved up, what it would keep is a rougher estimate, from the trays as they stand.
+The last column is for the first three cases on each list, moved up one at a time. Until a case is moved up, what it would keep is a rougher estimate, from the trays as they stand. So are the dashed bars on a case's chart, which show the office's plan.
 
 A single day can be much worse. In the surge under "Newest case", the list has 4 of 17 after a quarter of requests all at once, and only 6 of its 21 picks come true on the first day of timed ones.
 
@@ -61,11 +67,12 @@ On the same days, at least nine in ten of those who are told that their evidence
 ## What the brief left open
 
 - The running figures cover everyone who's still waiting, or was decided in the past 13 weeks. The totals at the end cover everyone who waited during the term.
-- A refused case counts as closed until its appeal arrives. Then the weeks in between count too. There can be two appeals, and each needs current evidence.
+- There can be two appeals, and each needs current evidence.
 - A request counts from when it joins a tray. If it's still there when its case is decided, it's withdrawn and no longer counts.
-- A reviewer's mistakes go one way: a quicker pace refuses more people who qualify. A delayed case gets the pace that's in force when it's reached.
+- A reviewer's mistakes go one way: a quicker pace refuses more people who qualify.
 - "Left wrongly refused" includes people whose appeal hasn't arrived yet.
-- A desk keeps at least one trained person, and never does less than half a person's work.
+- A desk keeps at least one trained person, and never does less than half a person's work. Its week's work is rounded down to whole tasks.
+- The console suggests a recruit only while at least 32 weeks are left.
 - All the numbers are invented, and say nothing about any real service.
 
 ## The code
