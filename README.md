@@ -27,7 +27,7 @@ It's a web page with no server, written in Stet. Stet's pages are experimental, 
 
 | Rule | Proved | Only tested |
 |-|-|-|
-| A case is decided only while all its required evidence is current. | Every decision on a case falls in a week when each required piece was current. None is waived, and no decision is backdated. A piece is added only if it was asked for, is dated the week that it's added, and keeps that date. Every ready case is put in a tray, and each one that its desk has room for is decided that week. | That a piece comes only once its request has been sent and the post has taken its time. That a tray's order is the one that you chose, and no case is left with nothing on its way. |
+| A case is decided only while all its required evidence is current. | Every decision on a case falls in a week when each required piece was current. None is waived, and no decision is backdated. A piece is added only if it was asked for, is dated the week that it's added, and keeps that date. Every ready case is put in a tray, and each one that its desk has room for is decided that week. | That a piece comes only once its request has been sent and the post has taken its time. How much room a desk has, that a tray's order is the one that you chose, and no case is left with nothing on its way. |
 | Nobody is refused because the office let evidence expire. | Only a decision closes a case. Its outcome follows from the person's merits, and the pace or stage of appeal that it's reviewed at, and from nothing else. Every first review is at the pace that you last set, whether or not the case was moved up. Anyone who qualifies wins a final appeal. | That the page's buttons set the pace that they name. At one pace, everyone gets the same decisions in a clogged office as in one with no queues. |
 | Waiting time runs from the first application, through every appeal. | Everyone who applies gets a case, whose clock starts in the week that they came. A wait is counted from then, to now or to the decision that stands. No passing week, appeal or move of yours drops a case or shifts its clock. An appeal that's due reopens its case that week, and how a refusal was reached has no bearing on whether one comes. | How many people appeal, and that no appeal comes early. That a reload or an undo brings back the same clocks. The waits that the page shows. |
 | Reported waits include cases still open. | Each week's count, total and longest wait take in every open case, and those decided in the past 13 weeks. The totals at the end do the same for the whole term. The average is the total over the count, and a past week's figures are never rewritten. | That the figures, charts and targets on the page show those numbers. |

@@ -111,7 +111,13 @@ fn rank_of(case: Case, in_tray_since: Int, order: Order, now: Int) -> Rank {
 pub fn Trays.at(self, desk: Desk) -> read Tray { @by_desk[Int(desk)] }
 
 // The tasks that the desk gets through this week.
-pub fn Tray.this_week(self) -> [Task] { @tasks[..min(@capacity, @tasks.size)] }
+pub fn Tray.this_week(self) -> [Task] {
+  // It works from the top, and never stops while it has both room and work.
+  claim every i, task in result { @tasks.get(i) == some(task) }
+  claim result.size == @capacity or result.size == @tasks.size
+
+  @tasks[..min(@capacity, @tasks.size)]
+}
 
 // How long the desk would take to empty its tray if nothing more came.
 pub fn Tray.weeks_of_work(self) -> Int { @tasks.size.ceil_div(@capacity) }
