@@ -8,12 +8,6 @@ It's a web page with no server, written in Stet. Stet's pages are experimental, 
     stet prove          # proves the claims
     stet test           # runs the tests, some of them in Chromium
 
-## Questions for the owner
-
-- **Should a case keep the pace that was in force when it was first ready?** It gets the pace that's in force when it's reached. So if its evidence expires in the tray and you then speed up reviews, it can be refused where it would have been awarded. The expiry isn't the reason for the refusal, but it can be why the case met that pace. Keeping the earlier pace would prevent that, and a change of pace would then take months to work through.
-- **Should someone who's been refused count as still waiting until it's too late to appeal?** They count as closed until their appeal arrives, three to seven weeks later, and then the weeks in between count too. Counting them sooner would also count those who never appeal.
-- **Should timed requests allow for work that isn't in a tray yet?** They go by the trays as they stand, so now and then one piece expires before the last has come. Planning by the forecast might prevent that, but would change every timed term's figures.
-
 ## Using it
 
 - **Run a month**, or press **Play**. There are three offices to take over, and three targets to meet by the end.
@@ -22,6 +16,20 @@ It's a web page with no server, written in Stet. Stet's pages are experimental, 
 - Each dot is a person who's waiting. Pick one, or a name in the lists, to see their evidence over time.
 - The first list has the cases that are about to need everything again. **Move up** puts one first at every desk. If that saves it, it stays listed but is no longer counted.
 - The term is kept in your browser. You can undo this week's changes, or go back a month, which forgets the changes made since. The page asks first if going back, or starting again, would lose any.
+
+## Plans
+
+- **Writing.** Each office keeps up to three named plans, of up to twelve steps. A step sets the timing, order or pace, moves someone between desks, or trains a recruit. It's dated this week, or a later month's first week within the term. Plans outlast a reload, going back, trying again and changing office.
+- **Steps.** A step is made as its week is run, after that week's changes by hand, in the order listed. One whose date has passed is marked as past, and left out. One that can't be made then is skipped, and the page says why, both beforehand and when it happens.
+- **Comparing.** Each plan runs from today's office to the term's end, with the same applicants and post, in place of any booked steps. "Carry on" is today's office with its booked steps. Picking one draws its future on the charts. The figures are never shown out of date, and are hidden during Play.
+- **Who pays.** Each person's wait at the term's end, decided or not, is set against theirs under "Carry on". They lose if it's at least four weeks longer. They gain if it's at least four weeks less, unless the plan leaves them wrongly refused. Whoever loses most is named, and on a tie that's the lowest case number.
+- **Adopting** books a copy of the plan's steps, in place of any that are still booked, and each can be cancelled. Adopting and cancelling are each one change, for Undo and for the question before changes are lost. Going back a month books again the steps made since, unless it forgets their adoption. A step that's made is marked on the charts, and the warnings and each case's forecast allow for those that are booked.
+
+Three rules must hold:
+
+- A plan that's adopted and left to run ends with exactly the figures that it showed.
+- Writing or comparing plans changes nothing in the real office, and a term with nothing booked runs as before.
+- A plan obeys every rule that the real office does.
 
 ## The rules, and what's proved
 
@@ -63,6 +71,12 @@ The last column is for the first three cases on each list, moved up one at a tim
 A single day can be much worse. In the surge under "Newest case", the list has 4 of 17 after a quarter of requests all at once, and only 6 of its 21 picks come true on the first day of timed ones.
 
 On the same days, at least nine in ten of those who are told that their evidence will last do keep it, and nine in ten forecast decisions come no more than 13 weeks late.
+
+## What the owner has settled
+
+- **A case gets the pace that's in force when it's decided,** and not the one when it was first ready. A manager who stops rushing must stop for everyone, and expiry is never the ground of a refusal.
+- **A refused person is closed until their appeal arrives.** The weeks in between then count too.
+- **Timed requests go by the trays as they stand,** so now and then one piece expires before the last has come.
 
 ## What the brief left open
 
