@@ -1,5 +1,7 @@
-// Cases for the tests, built by hand.
+// Cases and plans for the tests, built by hand.
+import ./calendar { handover }
 import ./case_file { Applicant, Case }
+import ./steps { Step }
 import ./verdict { Merits, Percent }
 
 // Its needs are income, residence, doctor and assessment, in that order.
@@ -16,3 +18,27 @@ pub fn deliver(edit case: Case, need: Size, week: Int) {
 pub fn deliver_all(edit case: Case, week: Int) {
   for need in 0..case.needs.size { deliver(edit case, need, week) }
 }
+
+// The first weeks of these months in 2027.
+pub const january = handover
+pub const february = handover + 4
+pub const march = handover + 8
+pub const april = handover + 13
+
+pub const train: List<Step> = [
+  Step { week: january, adjustment: :set_timing(:together) },
+  Step { week: january, adjustment: :recruit(:assessments) },
+  Step { week: march, adjustment: :set_order(:nearest_expiry) },
+  Step { week: march, adjustment: :recruit(:decisions) },
+]
+
+pub const newest: List<Step> = [Step { week: january, adjustment: :set_order(:newest) }]
+
+// In the surge, its first and last steps can't be made.
+pub const overreach: List<Step> = [
+  Step { week: january, adjustment: :transfer(:appeals, :decisions) },
+  Step { week: january, adjustment: :recruit(:assessments) },
+  Step { week: january, adjustment: :recruit(:decisions) },
+  Step { week: february, adjustment: :recruit(:decisions) },
+  Step { week: march, adjustment: :recruit(:requests) },
+]

@@ -5,6 +5,7 @@ import ./policy { Order, Policy, Timing }
 import ./report { Report, quarter, waits }
 import ./scenario { Scenario }
 import ./staff { Desk, Staff }
+import ./steps { Adjustment, Attempt, Step, make_due, still_ahead }
 import ./verdict { Pace }
 import ./world { World }
 
@@ -18,6 +19,19 @@ pub type Move =
   | transfer(from: Desk, to: Desk)
   | recruit(Desk)
   | set_moved_up(case: Int, is_moved_up: Bool)
+  | adopt(List<Step>)
+  | cancel(position: Int)
+
+fn Move.adjustment(self) -> Adjustment? {
+  match self {
+    :set_timing(timing) => :set_timing(timing)
+    :set_order(order) => :set_order(order)
+    :set_pace(pace) => :set_pace(pace)
+    :transfer(from, to) => :transfer(from, to)
+    :recruit(desk) => :recruit(desk)
+    :set_moved_up(_, _) | :adopt(_) | :cancel(_) => none
+  }
+}
 
 pub data Entry { week: Int, move: Move }
 
@@ -25,6 +39,10 @@ pub type Term {
   pub readonly scenario: Scenario,
   pub readonly office: Office,
   pub readonly log: List<Entry> = [],
+  // The steps whose week hasn't been run yet.
+  pub readonly booked: List<Step> = [],
+  // The steps whose week has been run. They follow from the log, and so aren't in it.
+  pub readonly attempts: List<Attempt> = [],
   // One for each week from `first_reading` on, each of which looks back a quarter.
   pub readonly readings: List<Report> = [],
 }
@@ -73,14 +91,17 @@ pub fn Term.totals(self) -> Report {
 // It stops at the end of the term, if that comes first.
 pub fn Term.run_until(edit self, week: Int) {
   claim @office.week == max(old @office.week, min(week, last_week))
-  claim @office.policy == old @office.policy
-  claim reviews_at(old @office.policy.pace, old @office.cases, @office.cases)
+  claim if old @booked.is_empty() {
+    @office.policy == old @office.policy
+      and reviews_at(old @office.policy.pace, old @office.cases, @office.cases)
+  }
 
   while @week() < week and not @is_over() { @pass_week() }
 }
 
 fn Term.pass_week(edit self) {
-  claim @office.week == old @office.week + 1 and @office.policy == old @office.policy
+  claim @office.week == old @office.week + 1
+  claim if old @booked.is_empty() { @booked.is_empty() and @office.policy == old @office.policy }
   claim reviews_at(@office.policy.pace, old @office.cases, @office.cases)
 
   // As many people apply as would have, whatever the manager has done.
@@ -93,8 +114,10 @@ fn Term.pass_week(edit self) {
     latest.waits == waits(@office.cases, @office.week - 13, @office.week)
   }
 
-  @office.pass_week(@scenario.demand(@week()))
+  @attempts += make_due(@booked, @office.week, edit @office.staff, edit @office.policy)
+  @office.pass_week(@scenario.demand(@office.week))
   now = @office.week
+  @booked = still_ahead(@booked, now)
   if now >= first_reading { @readings.push(Report(@office.cases, now - quarter, now)) }
 }
 
@@ -121,12 +144,12 @@ pub fn Term.make(edit self, move: Move) {
 
   if not @allows(move) { return }
   match move {
-    :set_timing(timing) => @office.policy.timing = timing
-    :set_order(order) => @office.policy.order = order
-    :set_pace(pace) => @office.policy.pace = pace
-    :transfer(from, to) => @office.staff.move(from, to)
-    :recruit(desk) => @office.staff.recruit(desk)
     :set_moved_up(case, is_moved_up) => @office.set_moved_up(case, is_moved_up)
+    :adopt(steps) => @booked = still_ahead(steps, @office.week)
+    :cancel(position) => _ = @booked.remove(position)
+    else => if move.adjustment() is some(adjustment) {
+      _ = adjustment.try_to_make(edit @office.staff, edit @office.policy)
+    }
   }
 
   @log.push(Entry { week: @week(), move })
@@ -135,13 +158,12 @@ pub fn Term.make(edit self, move: Move) {
 pub fn Term.allows(self, move: Move) -> Bool {
   if @is_over() { return false }
   match move {
-    :set_timing(timing) => timing != @office.policy.timing
-    :set_order(order) => order != @office.policy.order
-    :set_pace(pace) => pace != @office.policy.pace
-    :transfer(from, to) => from != to and @office.staff.can_spare(from)
-    :recruit(_) => @office.staff.posts_left() > 0
     :set_moved_up(id, is_moved_up) =>
       @office.cases.get(id) is some(case) and case.is_open() and case.is_moved_up != is_moved_up
+    :adopt(steps) => still_ahead(steps, @week()) != @booked
+    :cancel(position) => 0 <= position < @booked.size
+    else => move.adjustment() is some(adjustment)
+      and adjustment.obstacle(@office.staff, @office.policy) is none
   }
 }
 

@@ -1,0 +1,65 @@
+// Adjustments to the staff and the instructions, and steps, which are adjustments with a date. One
+// that's made by hand and one that was booked both go through `try_to_make`.
+import ./calendar { handover, last_week }
+import ./policy { Order, Policy, Timing }
+import ./staff { Desk, Staff }
+import ./verdict { Pace }
+
+pub type Adjustment =
+  | set_timing(Timing)
+  | set_order(Order)
+  | set_pace(Pace)
+  | transfer(from: Desk, to: Desk)
+  | recruit(Desk)
+
+// Why an adjustment can't be made.
+pub type Obstacle = changes_nothing | nobody_to_spare(Desk) | no_recruit_left
+
+pub fn Adjustment.obstacle(self, staff: Staff, policy: Policy) -> Obstacle? {
+  match self {
+    :set_timing(timing) if timing == policy.timing => :changes_nothing
+    :set_order(order) if order == policy.order => :changes_nothing
+    :set_pace(pace) if pace == policy.pace => :changes_nothing
+    :transfer(from, to) if from == to => :changes_nothing
+    :transfer(from, _) if not staff.can_spare(from) => :nobody_to_spare(from)
+    :recruit(_) if staff.posts_left() == 0 => :no_recruit_left
+    else => none
+  }
+}
+
+// Returns the obstacle if there is one, and then changes nothing.
+pub fn Adjustment.try_to_make(self, edit staff: Staff, edit policy: Policy) -> Obstacle? {
+  if @obstacle(staff, policy) is some(obstacle) { return obstacle }
+  match self {
+    :set_timing(timing) => policy.timing = timing
+    :set_order(order) => policy.order = order
+    :set_pace(pace) => policy.pace = pace
+    :transfer(from, to) => staff.move(from, to)
+    :recruit(desk) => staff.recruit(desk)
+  }
+
+  none
+}
+
+// The term ends as its last week begins, so that week is never run.
+pub type TermWeek = Int where handover <= it < last_week
+
+pub data Step { week: TermWeek, adjustment: Adjustment }
+
+// A step in its week. It's made unless there's an obstacle.
+pub data Attempt { step: Step, obstacle: Obstacle? }
+
+// The steps that aren't past, as they're listed.
+pub fn still_ahead(steps: [Step], now: Int) -> List<Step> { steps.filter(step => step.week >= now) }
+
+// Makes one week's steps, in the order listed.
+pub fn make_due(steps: [Step], week: Int, edit staff: Staff, edit policy: Policy) -> List<Attempt> {
+  var attempts = List<Attempt>()
+  for step in steps {
+    if step.week != week { continue }
+    obstacle = step.adjustment.try_to_make(edit staff, edit policy)
+    attempts.push(Attempt { step, obstacle })
+  }
+
+  attempts
+}

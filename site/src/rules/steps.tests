@@ -1,0 +1,91 @@
+import ./samples { april, february, january, march, newest, overreach, train }
+import ./scenario { Scenario }
+import ./term { Move, Term }
+
+fn adopted(steps: [Step], scenario: Scenario = :paper_chase) -> Term {
+  var played = Term(scenario)
+  played.make(:adopt(copy steps))
+  played
+}
+
+fn obstacles(played: Term) -> List<Obstacle?> { played.attempts.map(attempt => attempt.obstacle) }
+
+test "a step is made as its week is run, and not when it's booked or its week begins" {
+  var played = adopted(train)
+  expect played.booked == train and played.office == Term(:paper_chase).office
+  played.run_until(march)
+  expect played.booked == train[2..] and played.office.policy == Policy { timing: :together }
+  played.run_until(march + 1)
+  expect played.booked.is_empty() and played.office.policy.order == :nearest_expiry
+  expect played.office.staff.posts_left() == 1 and played.log.size == 1
+}
+
+test "a week's steps come after its changes by hand, in the order listed" {
+  var played = adopted([
+    Step { week: january, adjustment: :set_pace(:rushed) },
+    Step { week: january, adjustment: :set_pace(:careful) },
+  ])
+  played.make(:set_pace(:rushed))
+  played.run_until(january + 1)
+  expect played.office.policy.pace == :careful and obstacles(played) == [:changes_nothing, none]
+}
+
+test "a step that can't be made is skipped, and those after it go on" {
+  var played = adopted(overreach, :surge)
+  played.run_until(april)
+  expect obstacles(played) == [:nobody_to_spare(:appeals), none, none, none, :no_recruit_left]
+}
+
+test "adopting leaves out past steps, and replaces those that were booked" {
+  var played = adopted(overreach)
+  played.run_until(february)
+  played.make(:adopt(train))
+  expect played.booked == train[2..]
+  played.make(:adopt(newest))
+  expect played.booked.is_empty() and played.log.size == 3
+}
+
+test "adopting what's booked already, or cancelling a step that isn't, is no change" {
+  var played = adopted(train)
+  moves: List<Move> = [:adopt(train), :cancel(-1), :cancel(4), :cancel(1)]
+  for move in moves { played.make(move) }
+  expect played.log.size == 2 and played.booked == [train[0], train[2], train[3]]
+}
+
+// Steps within a few weeks, so that many share a date.
+type Sketch = List<(u8, Adjustment)> where it.size <= 12
+
+fn dated(sketch: Sketch, weeks_apart: Int) -> List<Step> {
+  sketch.map(((n, adjustment)) => Step { week: january + Int(n) % 4 * weeks_apart, adjustment })
+}
+
+fn by_hand(adjustment: Adjustment) -> Move {
+  match adjustment {
+    :set_timing(timing) => :set_timing(timing)
+    :set_order(order) => :set_order(order)
+    :set_pace(pace) => :set_pace(pace)
+    :transfer(from, to) => :transfer(from, to)
+    :recruit(desk) => :recruit(desk)
+  }
+}
+
+test "booked steps do just what the same changes by hand would" (sketch: Sketch) {
+  set_time_limit(120s)
+  steps = dated(sketch, 1)
+  var manual = Term(:surge)
+  var booked = copy manual
+  booked.make(:adopt(steps))
+  booked.run_until(february)
+  for week in january..february {
+    for step in steps {
+      if step.week == week { manual.make(by_hand(step.adjustment)) }
+    }
+
+    manual.run_until(week + 1)
+  }
+
+  expect booked.office == manual.office and booked.readings == manual.readings
+  made = booked.attempts.filter(attempt => attempt.obstacle is none)
+  expect made.map(attempt => (Int(attempt.step.week), by_hand(attempt.step.adjustment)))
+    == manual.log.map(entry => (entry.week, entry.move))
+}
