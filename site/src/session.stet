@@ -7,6 +7,7 @@ import ./rules/save { Save }
 import ./rules/scenario { Scenario }
 import ./rules/whereabouts
 import ./rules/term { Move, Term }
+import ./rules/trays { Trays }
 
 live saved = storage.slot("term", Save {}, on.outside_change: follow_other_tab())
 
@@ -25,6 +26,15 @@ pub live spots = whereabouts.spots(@term.office.cases, @warnings, @trays, @week)
 pub live before_last_move = Save.of(@term).before_last_move()
 pub live a_month_earlier = Save.of(@term).a_month_earlier()
 pub live opened_case = @term.office.cases.get(@opened_id else -1)
+
+// Whatever looks ahead from the trays begins after this week's booked steps.
+live (coming_staff, coming_policy) = @term.after_due_steps()
+pub live coming_timing = @coming_policy.timing
+pub live coming_trays = if @term.booked.any(step => step.week == @week) {
+  Trays(@term.office.cases, @coming_staff, @coming_policy, @week)
+} else {
+  @trays
+}
 
 // The same office with the same applicants, if the manager had changed nothing.
 pub live left_alone: Term = run_out(Term(@scenario))

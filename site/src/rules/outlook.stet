@@ -4,6 +4,7 @@ import ./case_file { Case }
 import ./evidence { Kind, Need }
 import ./planner
 import ./policy { Timing }
+import ./steps { make_due }
 import ./term { Term }
 import ./timing { first_week_together }
 import ./trays { Trays }
@@ -31,10 +32,14 @@ pub fn Outlook.loses_everything(self) -> Bool { @held >= 2 and @lost.size == @he
 pub type Forecast { now: Int, later: List<Case> }
 
 // Much of what holds a case up isn't in a tray yet: new applications, and other people's expiries.
-// So the forecast runs a copy of the whole office.
+// So the forecast runs a copy of the whole office, and makes the booked steps there.
 pub fn Forecast.new(played: Term) -> Forecast {
   var office = played.office.rehearsal()
-  for _ in 0..forecast_weeks { office.pass_week(played.scenario.demand(office.week)) }
+  for _ in 0..forecast_weeks {
+    _ = make_due(played.booked, office.week, edit office.staff, edit office.policy)
+    office.pass_week(played.scenario.demand(office.week))
+  }
+
   Forecast { now: played.week(), later: office.cases }
 }
 

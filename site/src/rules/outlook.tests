@@ -1,7 +1,7 @@
 import ./calendar { handover }
 import ./office { Office }
 import ./policy { Order, Policy }
-import ./samples { deliver, deliver_all, new_case }
+import ./samples { deliver, deliver_all, march, new_case, train }
 import ./scenario { Scenario }
 import ./staff { Headcount, Staff }
 import ./world { World }
@@ -89,7 +89,10 @@ fn pieces_lost(earlier: Case, week: Int, later: Case) -> Int {
 // on file has expired by then.
 fn run_on(start: Term, weeks: Int = Kind.specialist.life) -> Office {
   var office = copy start.office
-  for week in start.week()..start.week() + weeks { office.pass_week(start.scenario.demand(week)) }
+  for week in start.week()..start.week() + weeks {
+    _ = make_due(start.booked, week, edit office.staff, edit office.policy)
+    office.pass_week(start.scenario.demand(week))
+  }
 
   office
 }
@@ -113,6 +116,25 @@ fn score(start: Term) -> (Int, Int, Int) {
 test "nine in ten of the cases picked out do lose everything, and nine in ten that do are picked out" {
   (picked, right, doomed) = score(Term(:paper_chase))
   expect right > 100 and right * 10 >= picked * 9 and right * 10 >= doomed * 9
+}
+
+test "the warnings allow for booked steps, and nine in ten still come true" {
+  var term = Term(:paper_chase)
+  term.make(:adopt(train))
+  (picked, right, doomed) = score(term)
+  expect picked == 93 and right * 10 >= picked * 9 and right * 10 >= doomed * 9
+}
+
+test "a step that's booked for a later month changes the forecast from that week on" {
+  var term = Term(:paper_chase)
+  before = Forecast(term)
+  term.make(:adopt(train[2..]))
+  after = Forecast(term)
+  open = term.office.cases.filter(case => case.is_open())
+  dates = open.map(case => (before.outlook(case).decision_week, after.outlook(case).decision_week))
+  changed = dates.filter(((was, now_due)) => was != now_due)
+  expect changed.size > 100
+  expect changed.all(((was, now_due)) => min(was else march, now_due else march) >= march)
 }
 
 // An office some weeks after it was given these instructions, on the first day.

@@ -63,3 +63,21 @@ pub fn make_due(steps: [Step], week: Int, edit staff: Staff, edit policy: Policy
 
   attempts
 }
+
+// What each step will run into if nothing is changed by hand, in the order listed. A past step runs
+// into nothing, as it's never tried. No obstacle depends on the cases, so the office needn't be
+// run.
+pub fn foresee(steps: [Step], now: Int, staff: Staff, policy: Policy) -> List<Obstacle?> {
+  var later_staff = copy staff, later_policy = policy
+  var obstacles = List<Obstacle?>.filled(steps.size, none)
+  for week in now..last_week {
+    for position, step in steps {
+      if step.week != week { continue }
+      obstacles[position] = step.adjustment.try_to_make(edit later_staff, edit later_policy)
+    }
+
+    later_staff.pass_week()
+  }
+
+  obstacles
+}

@@ -32,8 +32,10 @@ test "a week's steps come after its changes by hand, in the order listed" {
 
 test "a step that can't be made is skipped, and those after it go on" {
   var played = adopted(overreach, :surge)
+  foreseen = played.foresee(played.booked)
   played.run_until(april)
   expect obstacles(played) == [:nobody_to_spare(:appeals), none, none, none, :no_recruit_left]
+  expect foreseen == obstacles(played)
 }
 
 test "adopting leaves out past steps, and replaces those that were booked" {
@@ -88,4 +90,28 @@ test "booked steps do just what the same changes by hand would" (sketch: Sketch)
   made = booked.attempts.filter(attempt => attempt.obstacle is none)
   expect made.map(attempt => (Int(attempt.step.week), by_hand(attempt.step.adjustment)))
     == manual.log.map(entry => (entry.week, entry.move))
+}
+
+test "a desk can spare someone from the week that its recruit is trained" {
+  steps = [15, 16].map(weeks => Step {
+    week: january + weeks,
+    adjustment: :transfer(:appeals, :requests),
+  })
+
+  var played = adopted(steps, :surge)
+  played.make(:recruit(:appeals))
+  expect played.foresee(steps) == [:nobody_to_spare(:appeals), none]
+  played.run_until(january + 17)
+  expect obstacles(played) == [:nobody_to_spare(:appeals), none]
+}
+
+test "the steps that are skipped are those that were foreseen, for the same reasons" (
+  sketch: Sketch,
+) {
+  set_time_limit(120s)
+  steps = dated(sketch, 8).sorted_by(step => step.week)
+  var played = adopted(steps, :clearance_drive)
+  foreseen = played.foresee(steps)
+  played.run_until(january + 25)
+  expect played.attempts.map(attempt => attempt.step) == steps and obstacles(played) == foreseen
 }

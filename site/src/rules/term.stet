@@ -5,7 +5,7 @@ import ./policy { Order, Policy, Timing }
 import ./report { Report, quarter, waits }
 import ./scenario { Scenario }
 import ./staff { Desk, Staff }
-import ./steps { Adjustment, Attempt, Step, make_due, still_ahead }
+import ./steps { Adjustment, Attempt, Obstacle, Step, make_due, still_ahead }
 import ./verdict { Pace }
 import ./world { World }
 
@@ -88,6 +88,18 @@ pub fn Term.totals(self) -> Report {
   Report(@office.cases, handover, @week())
 }
 
+// What each step would run into, if they were all that was booked.
+pub fn Term.foresee(self, planned: [Step]) -> List<Obstacle?> {
+  steps.foresee(planned, @week(), @office.staff, @office.policy)
+}
+
+// The staff and instructions that this week will be worked with, once its booked steps are made.
+pub fn Term.after_due_steps(self) -> (Staff, Policy) {
+  var staff = copy @office.staff, policy = copy @office.policy
+  _ = make_due(@booked, @week(), edit staff, edit policy)
+  (staff, policy)
+}
+
 // It stops at the end of the term, if that comes first.
 pub fn Term.run_until(edit self, week: Int) {
   claim @office.week == max(old @office.week, min(week, last_week))
@@ -145,7 +157,7 @@ pub fn Term.make(edit self, move: Move) {
   if not @allows(move) { return }
   match move {
     :set_moved_up(case, is_moved_up) => @office.set_moved_up(case, is_moved_up)
-    :adopt(steps) => @booked = still_ahead(steps, @office.week)
+    :adopt(planned) => @booked = still_ahead(planned, @office.week)
     :cancel(position) => _ = @booked.remove(position)
     else => if move.adjustment() is some(adjustment) {
       _ = adjustment.try_to_make(edit @office.staff, edit @office.policy)
@@ -160,7 +172,7 @@ pub fn Term.allows(self, move: Move) -> Bool {
   match move {
     :set_moved_up(id, is_moved_up) =>
       @office.cases.get(id) is some(case) and case.is_open() and case.is_moved_up != is_moved_up
-    :adopt(steps) => still_ahead(steps, @week()) != @booked
+    :adopt(planned) => still_ahead(planned, @week()) != @booked
     :cancel(position) => 0 <= position < @booked.size
     else => move.adjustment() is some(adjustment)
       and adjustment.obstacle(@office.staff, @office.policy) is none

@@ -40,7 +40,10 @@ pub view CaseDialog(case: Case) {
     </dl>
     <EvidenceChart case={case}/>
     if @ahead is some(expected) {
-      <p class="forecast" class.losing={not expected.lost.is_empty()}>{forecast(expected)}</p>
+      <p class="forecast" class.losing={not expected.lost.is_empty()}>
+        {forecast(expected)}
+        if not session.term.booked.is_empty() { " This allows for the booked steps." }
+      </p>
     }
     <ol class="history">
       for index, (week, event) in history(case) key index {

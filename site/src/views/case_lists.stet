@@ -65,9 +65,8 @@ fn warning_row(pick: Pick, case: Case, now: Int) -> WarningRow {
 
 view Warnings() {
   var query = Query { page_size: 10 }
-  live listed = picks(
-    session.term.office.cases, session.forecast, session.term.office.policy.timing, session.trays,
-  )
+  live listed =
+    picks(session.term.office.cases, session.forecast, session.coming_timing, session.coming_trays)
   live rows =
     @listed.map(pick => warning_row(pick, session.term.office.cases[pick.id], session.week))
   live columns = [
@@ -83,6 +82,7 @@ view Warnings() {
 
   <p class="about">
     "These people have two or more pieces on file. One expires within {warning_weeks} weeks, and if nothing changes, all of them will before a decision. Late post can catch out others. Moving a case up puts it first at every desk, and others wait for it. It stays listed, so that you can take that back."
+    if not session.term.booked.is_empty() { " The list allows for the booked steps." }
   </p>
   <data_table.Table
     table={@table}

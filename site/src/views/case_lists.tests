@@ -1,5 +1,8 @@
 import test_tabs { BrowserTab, css, open_tab, wait }
-import ./reading { figures, repeat_weeks, term_after }
+import ../rules/samples { january }
+import ../rules/steps { Step }
+import ../rules/term { Move }
+import ./reading { figures, open_term, repeat_weeks, term_after }
 
 with test_tabs
 
@@ -107,4 +110,29 @@ test "a warning counts from the first application, however often the case is mov
   }
 
   expect first_row(tab)[..2] == ["Farah Jarvis 351", "54"] and figures(tab) == before
+}
+
+// The warnings, and one case's page.
+fn outlook_after(moves: [Move]) -> List<Text> {
+  tab = open_term(term_after(0, moves))
+  var seen = tab.texts(css("#cases [role=tab], #cases td"))
+  tab.click(css("#cases button", text: "2"))
+  seen += tab.texts(css("#cases td"))
+  tab.click(css("[data-case='1300']"))
+  seen += tab.texts(css(".facts, .chart"))
+  expect tab.has_text(css(".forecast"), "This allows for the booked steps.")
+    == moves.any(move => move is :adopt(_))
+  tab.close()
+  seen
+}
+
+test "the warnings and a case's page read the same whether this week's changes are booked or made" {
+  booked = outlook_after([
+    :adopt([
+      Step { week: january, adjustment: :set_timing(:together) },
+      Step { week: january, adjustment: :set_order(:newest) },
+    ]),
+  ])
+  expect booked == outlook_after([:set_timing(:together), :set_order(:newest)])
+  expect booked != outlook_after([])
 }

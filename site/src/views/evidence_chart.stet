@@ -12,7 +12,7 @@ fn Scale.percent(self, week: Int) -> F64 { 100.0 * F64(week - @first) / F64(@las
 fn Scale.middle(self, week: Int) -> F64 { (@percent(week) + @percent(week + 1)) / 2.0 }
 
 pub view EvidenceChart(case: Case) {
-  live lanes = timeline.lanes(case, session.term.office.policy.timing, session.trays, session.week)
+  live lanes = timeline.lanes(case, session.coming_timing, session.coming_trays, session.week)
   live latest = @lanes.flat_map(lane => lane.spans).map(span => span.until).max() else session.week
   live scale = Scale { first: case.applied, last: @latest + 1 }
 

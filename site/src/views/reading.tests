@@ -1,7 +1,9 @@
 // Reads the page back, and works out what it should say from the cases themselves.
-import test_tabs { BrowserTab, css }
+import json
+import test_tabs { BrowserTab, css, open_tab }
 import ../rules/calendar { handover }
 import ../rules/case_file { Case }
+import ../rules/save { Save }
 import ../rules/scenario { Scenario }
 import ../rules/term { Move, Term }
 
@@ -17,6 +19,13 @@ pub fn term_after(weeks: Int, moves: [Move] = [], scenario: Scenario = :paper_ch
   for move in moves { played.make(move) }
   played.run_until(handover + weeks)
   played
+}
+
+pub fn open_term(played: Term) -> BrowserTab {
+  tab = open_tab("/")
+  tab.store(:local, "term", json.encode(Save.of(played)))
+  tab.reload()
+  tab
 }
 
 // The five figures, counted the slow way and without rules/report.
