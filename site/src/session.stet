@@ -1,7 +1,8 @@
 // The page's state: the term that's being played, and everything that's worked out from it.
 import storage
 import widgets/dialog
-import ./rules/calendar { last_week }
+import ./rules/calendar
+import ./rules/comparison { run_out }
 import ./rules/outlook { Forecast }
 import ./rules/save { Save }
 import ./rules/scenario { Scenario }
@@ -38,11 +39,6 @@ pub live coming_trays = if @term.booked.any(step => step.week == @week) {
 
 // The same office with the same applicants, if the manager had changed nothing.
 pub live left_alone: Term = run_out(Term(@scenario))
-
-fn run_out(take untouched: Term) -> Term {
-  untouched.run_until(last_week)
-  untouched
-}
 
 pub fn take_over(next: Scenario) {
   ask_and_go_to(Save { scenario: next }, "Leave this term?", "Leave it")

@@ -109,6 +109,11 @@ pub fn Case.standing_decision(self) -> Decision? {
   if @is_open() { none } else { @decisions.last() }
 }
 
+// Whether the person qualifies, and their refusal still stands.
+pub fn Case.is_wrongly_refused(self) -> Bool {
+  @applicant.merits.is_eligible and @standing_decision()?.outcome == some(Outcome.refused)
+}
+
 // The weeks waited, from the first application until now or until the decision that stands.
 pub fn Case.wait(self, now: Int) -> Int {
   claim if @is_open() { result == now - @applied }

@@ -90,7 +90,7 @@ pub fn Report.new(cases: [Case], since: Int, now: Int) -> Report {
     appeals += case.appeals.count(week => week > since)
     decision = case.standing_decision() else continue
     if overturns(decision) { overturned += 1 }
-    if decision.outcome == :refused and case.applicant.merits.is_eligible { wrongly_refused += 1 }
+    if case.is_wrongly_refused() { wrongly_refused += 1 }
   }
 
   Report {

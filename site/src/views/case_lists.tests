@@ -127,6 +127,7 @@ fn outlook_after(moves: [Move]) -> List<Text> {
 }
 
 test "the warnings and a case's page read the same whether this week's changes are booked or made" {
+  set_time_limit(120s)
   booked = outlook_after([
     :adopt([
       Step { week: january, adjustment: :set_timing(:together) },

@@ -1,25 +1,9 @@
 // The account of a finished term, set against the same office left alone.
-import ../rules/report { Report }
 import ../rules/targets { Target }
 import ../rules/term { Term }
+import ../rules/totals { Total }
 import ../session
 import ./briefing { OfficeMenu, Targets }
-
-table Total       | label: Str {
-  years_waited    | "Years waited, in all"
-  repeats         | "Repeated requests"
-  overturned      | "Decisions overturned"
-  wrongly_refused | "Left wrongly refused"
-}
-
-fn Total.of(self, totals: Report) -> Int {
-  match self {
-    :years_waited => (totals.waits.total + 26) / 52
-    :repeats => totals.repeats
-    :overturned => totals.overturned
-    :wrongly_refused => totals.wrongly_refused
-  }
-}
 
 fn headline(yours: Term, alone: Term) -> Text {
   met = Target.all.count(target => target.is_met(yours))
