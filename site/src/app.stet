@@ -10,6 +10,7 @@ import ./views/ending { Ending }
 import ./views/figures { Figures }
 import ./views/floor { Floor }
 import ./views/instructions { Instructions }
+import ./views/plans_panel { PlansPanel }
 import ./views/top_bar { TopBar }
 
 view Page() {
@@ -17,6 +18,7 @@ view Page() {
   <main>
     if session.term.is_over() { <Ending/> } else { <Briefing/> }
     <Figures/>
+    <PlansPanel key={session.scenario}/>
     if not session.term.is_over() { <Advisor/> }
     <div class="workspace">
       <section class="panel" aria-label="The office"><Floor/><Desks/></section>

@@ -31,6 +31,7 @@ pub live opened_case = @term.office.cases.get(@opened_id else -1)
 // Whatever looks ahead from the trays begins after this week's booked steps.
 live (coming_staff, coming_policy) = @term.after_due_steps()
 pub live coming_timing = @coming_policy.timing
+
 pub live coming_trays = if @term.booked.any(step => step.week == @week) {
   Trays(@term.office.cases, @coming_staff, @coming_policy, @week)
 } else {

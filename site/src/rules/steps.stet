@@ -12,8 +12,26 @@ pub type Adjustment =
   | transfer(from: Desk, to: Desk)
   | recruit(Desk)
 
+pub fn Adjustment.label(self) -> Text {
+  match self {
+    :set_timing(timing) => "Ask for evidence: {timing.label}"
+    :set_order(order) => "Work first on: {order.label}"
+    :set_pace(pace) => "Pace of reviews: {pace.label}"
+    :transfer(from, to) => "Move someone from {from.label} to {to.label}"
+    :recruit(desk) => "Train a recruit for {desk.label}"
+  }
+}
+
 // Why an adjustment can't be made.
 pub type Obstacle = changes_nothing | nobody_to_spare(Desk) | no_recruit_left
+
+pub fn Obstacle.reason(self) -> Text {
+  match self {
+    :changes_nothing => "that's already in force"
+    :nobody_to_spare(desk) => "{desk.label} can't spare its only trained person"
+    :no_recruit_left => "no recruit is left"
+  }
+}
 
 pub fn Adjustment.obstacle(self, staff: Staff, policy: Policy) -> Obstacle? {
   match self {

@@ -1,10 +1,12 @@
 // Reads the page back, and works out what it should say from the cases themselves.
 import json
-import test_tabs { BrowserTab, css, open_tab }
+import test_tabs { BrowserTab, css, open_blank_tab }
 import ../rules/calendar { handover }
 import ../rules/case_file { Case }
+import ../rules/plans { Plans }
 import ../rules/save { Save }
 import ../rules/scenario { Scenario }
+import ../rules/steps { Step }
 import ../rules/term { Move, Term }
 
 pub fn figures(tab: BrowserTab) -> List<Text> { tab.texts(css(".reading strong")) }
@@ -22,9 +24,9 @@ pub fn term_after(weeks: Int, moves: [Move] = [], scenario: Scenario = :paper_ch
 }
 
 pub fn open_term(played: Term) -> BrowserTab {
-  tab = open_tab("/")
+  tab = open_blank_tab()
   tab.store(:local, "term", json.encode(Save.of(played)))
-  tab.reload()
+  tab.visit("/")
   tab
 }
 
@@ -66,4 +68,36 @@ pub fn repeat_weeks(case: Case) -> List<Int> {
 pub fn add_staff(tab: BrowserTab, desk: Str, how: Str) {
   tab.click("Add staff to {desk}")
   tab.click(css("[role=menuitem]", showing: how))
+}
+
+// Opens the page with these plans already written, by name.
+pub fn open_with_plans(named: [(Text, List<Step>)]) -> BrowserTab {
+  var plans = Plans()
+  for (name, steps) in named { expect plans.keep(:paper_chase, none, name, steps) }
+  tab = open_blank_tab()
+  tab.store(:local, "plans", json.encode(plans))
+  tab.visit("/")
+  tab
+}
+
+// Each step is a date and a change, as the editor words them.
+pub fn write_plan(tab: BrowserTab, name: Str, steps: [(Text, Text)]) {
+  tab.click("Write a plan")
+  tab.type("Name", name)
+  for index, (date, change) in steps {
+    tab.click("Add a step")
+    tab.type("Date of step {index + 1}", date)
+    tab.type("Step {index + 1}", change)
+  }
+
+  tab.click("Save plan")
+}
+
+pub fn steps_of(tab: BrowserTab, plan: Str) -> List<Text> {
+  tab.texts(css("[aria-label='The plan {plan}'] li"))
+}
+
+pub fn change_office(tab: BrowserTab, office: Str) {
+  tab.click("Change office")
+  tab.click(office)
 }
