@@ -1,4 +1,5 @@
 import widgets/dialog
+import widgets/toasts
 import widgets/tooltips
 import ./session
 import ./views/advisor { Advisor }
@@ -28,5 +29,6 @@ view Page() {
   </main>
   if session.opened_case is some(case) { <CaseDialog case={case}/> }
   <dialog.ConfirmDialog/>
+  <toasts.ToastList/>
   <tooltips.Tooltips/>
 }

@@ -1,6 +1,7 @@
 // The page's state: the term that's being played, and everything that's worked out from it.
 import storage
 import widgets/dialog
+import widgets/toasts
 import ./rules/calendar
 import ./rules/comparison { run_out }
 import ./rules/outlook { Forecast }
@@ -17,6 +18,7 @@ pub var is_playing = false
 var opened_id: Int? = none
 
 const time_a_week = 450ms
+const time_to_read = 12s
 
 pub live scenario = @term.scenario
 pub live week = @term.week()
@@ -96,13 +98,21 @@ pub fn go_back_a_month() {
 
 pub fn run_month() {
   @is_playing = false
-  @term.run_until(calendar.next_month(@week))
-  keep()
+  run_until(calendar.next_month(@week))
 }
 
-pub fn run_week() {
-  @term.run_until(@week + 1)
+pub fn run_week() { run_until(@week + 1) }
+
+fn run_until(week: Int) {
+  earlier = @term.attempts.size
+  @term.run_until(week)
   keep()
+  for attempt in @term.attempts[earlier..] {
+    obstacle = attempt.obstacle else continue
+    step = attempt.step
+    notice = "“{step.adjustment.label()}” was skipped on {calendar.day(step.week)}: {obstacle.reason()}."
+    toasts.show(notice, kind: :warning, duration: time_to_read)
+  }
 }
 
 // Time stops while a case is being read.

@@ -88,6 +88,13 @@ pub fn Term.totals(self) -> Report {
   Report(@office.cases, handover, @week())
 }
 
+// The weeks in which the office was changed, by hand or by a step. A booking changes nothing yet.
+pub fn Term.weeks_changed(self) -> Set<Int> {
+  by_hand = @log.filter(entry => entry.move is not (:adopt(_) | :cancel(_)))
+  made = @attempts.filter(attempt => attempt.obstacle is none)
+  Set.of(by_hand.map(entry => entry.week) + made.map(attempt => Int(attempt.step.week)))
+}
+
 // What each step would run into, if they were all that was booked.
 pub fn Term.foresee(self, planned: [Step]) -> List<Obstacle?> {
   steps.foresee(planned, @week(), @office.staff, @office.policy)

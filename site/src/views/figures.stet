@@ -101,7 +101,7 @@ view Chart(label: Str, yours: List<F64>, alone: List<F64>) {
       <line class="grid" x1={x_of(week)} x2={x_of(week)} y1={plot_top} y2={plot_bottom + 4.0}/>
       <text class="year" x={x_of(week)} y={height - 2.0}>{calendar.short_month(week)}</text>
     }
-    for week in Set.of(session.term.log.map(entry => entry.week)) {
+    for week in session.term.weeks_changed() {
       <path class="change" d="M {x_of(week).to_fixed(1)} {plot_bottom - 6.0} l 3.5 6 h -7 z"/>
     }
     <polyline class="alone" points={points(alone, @top)}/>

@@ -1,13 +1,17 @@
 // The office's plans, side by side. It sits under the charts, and folds away.
 import icons { Icon }
 import ../planning
+import ../rules/calendar { day }
 import ../rules/plans { Plan, max_plans }
 import ../session
 import ./plan_editor { PlanEditor }
-import ./step_lines { Foreseen, StepLine }
+import ./step_lines { Foreseen, Skipped, StepLine }
+
+live booked = session.term.booked
+live booked_obstacles = session.term.foresee(@booked)
 
 pub view PlansPanel() {
-  var is_open = not planning.written.is_empty()
+  var is_open = not planning.written.is_empty() or not @booked.is_empty()
   var is_editing = false
   var edited: Plan? = none
 
@@ -25,7 +29,7 @@ pub view PlansPanel() {
           <Icon name={if @is_open { icons.chevron_down } else { icons.chevron_right }}/>"Plans"
         </button>
       </h2>
-      <p>"Try up to {max_plans} side by side, and see who'd pay."</p>
+      <Summary/>
       <button
         class="small"
         disabled={planning.written.size >= max_plans or session.term.is_over()}
@@ -36,6 +40,7 @@ pub view PlansPanel() {
     </header>
     if @is_open {
       <div class="side-by-side">
+        <CarryOnCard/>
         for plan in planning.written { <PlanCard plan={plan} on.edit={open_editor(plan)}/> }
       </div>
     }
@@ -45,7 +50,56 @@ pub view PlansPanel() {
   </section>
 }
 
+// This shows even while the panel is folded.
+view Summary() {
+  live doomed = @booked_obstacles.count(obstacle => obstacle is not none)
+
+  <p id="booked-summary" role="status">
+    if @booked.is_empty() {
+      "Try up to {max_plans} side by side, and see who'd pay."
+    } else {
+      "{@booked.size.with_noun("step is", "steps are")} booked."
+      if @doomed > 0 { " "<b>"{@doomed} will be skipped."</b> }
+    }
+  </p>
+}
+
+view CarryOnCard() {
+  <article class="carry-on" aria-label="Carry on" tabindex="-1">
+    <h3>"Carry on"</h3>
+    <p class="about">
+      if @booked.is_empty() {
+        "Today's office, with nothing booked."
+      } else {
+        "Today's office, with these steps booked. Adopting a plan replaces them."
+      }
+    </p>
+    <ol aria-label="Booked steps">
+      for position, step in @booked key position {
+        <StepLine step={step}>
+          // The next step takes this one's place, so a double click mustn't cancel both.
+          <button
+            class="ghost small cancel"
+            aria-label="Cancel {day(step.week)}, {step.adjustment.label()}"
+            on.click={if event.click_count < 2 { session.make(:cancel(position)) }}
+          >
+            "Cancel"
+          </button>
+          " "<Foreseen step={step} obstacle={@booked_obstacles[position]}/>
+        </StepLine>
+      }
+    </ol>
+    <ol aria-label="Skipped steps">
+      for position, attempt in session.term.attempts key position {
+        obstacle = attempt.obstacle else continue
+        <StepLine step={attempt.step}><Skipped obstacle={obstacle}/></StepLine>
+      }
+    </ol>
+  </article>
+}
+
 view PlanCard(plan: Plan, on.edit) {
+  live can_adopt = session.term.allows(:adopt(plan.steps))
   live obstacles = session.term.foresee(plan.steps)
 
   <article class="plan" aria-label="The plan {plan.name}">
@@ -57,6 +111,15 @@ view PlanCard(plan: Plan, on.edit) {
       }
     </ol>
     <footer>
+      // It isn't disabled outright, as it would lose the focus just as it's pressed.
+      <button
+        class="small"
+        aria-label="Adopt {plan.name}"
+        aria-disabled={not @can_adopt}
+        on.click={session.make(:adopt(plan.steps))}
+      >
+        if @can_adopt or @booked.is_empty() { "Adopt" } else { <Icon name={icons.check}/>"Adopted" }
+      </button>
       <button class="ghost small" aria-label="Edit {plan.name}" on.click={on.edit()}>"Edit"</button>
       <button
         class="ghost small"

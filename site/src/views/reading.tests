@@ -101,3 +101,7 @@ pub fn change_office(tab: BrowserTab, office: Str) {
   tab.click("Change office")
   tab.click(office)
 }
+
+pub fn booked_steps(tab: BrowserTab) -> List<Text> {
+  tab.texts(css("[aria-label='Booked steps'] li"))
+}

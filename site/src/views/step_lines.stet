@@ -15,3 +15,7 @@ pub view Foreseen(step: Step, obstacle: Obstacle?) {
     <small class="skipped">"Will be skipped: {found.reason()}"</small>
   }
 }
+
+pub view Skipped(obstacle: Obstacle) {
+  <small class="skipped">"Was skipped: {obstacle.reason()}"</small>
+}

@@ -1,0 +1,108 @@
+import test_tabs { BrowserTab, css, open_tab, wait }
+import ../rules/samples { newest, train }
+import ./reading {
+  add_staff, booked_steps, change_office, open_with_plans, run_months, steps_of, write_plan,
+}
+
+with test_tabs
+
+fn warns_of(tab: BrowserTab, people: Int) -> Bool {
+  tab.is_visible("About to need everything again ({people})")
+}
+
+fn marks(tab: BrowserTab) -> Int { tab.count(css("[data-measure=repeats] .change")) }
+
+const march_steps: List<Text> = [
+  "1 Mar 2027 Work first on: Nearest expiry Cancel",
+  "1 Mar 2027 Train a recruit for Decisions Cancel",
+]
+
+test "adopting books a plan's steps, the warnings allow for them, and one Undo takes it back" {
+  set_time_limit(120s)
+  tab = open_with_plans([("Train", train), ("Newest", newest)])
+  tab.click("Adopt Train")
+  expect booked_steps(tab)
+    == [
+      "4 Jan 2027 Ask for evidence: Timed together Cancel",
+      "4 Jan 2027 Train a recruit for Assessments Cancel",
+    ] + march_steps
+  expect warns_of(tab, 93)
+    and tab.is_checked("All at once")
+    and tab.is_visible("4 steps are booked.")
+  expect tab.is_focused("Adopt Train") and tab.texts("Adopt Train") == ["Adopted"]
+  tab.click("Undo")
+  expect booked_steps(tab).is_empty() and warns_of(tab, 153) and tab.is_disabled("Undo")
+  expect tab.texts(css(".plan h3")) == ["Train", "Newest"]
+}
+
+test "after a reload, going back books the month's steps again, and asks nothing" {
+  set_time_limit(120s)
+  tab = open_with_plans([("Train", train)])
+  tab.click("Adopt Train")
+  expect marks(tab) == 0
+  run_months(tab, 3)
+  expect booked_steps(tab).is_empty() and tab.is_checked("Nearest expiry") and marks(tab) == 2
+  tab.reload()
+  tab.click("Back a month")
+  expect tab.is_visible("March 2027") and booked_steps(tab) == march_steps and marks(tab) == 1
+  tab.click("Add staff to Decisions")
+  expect tab.has_text(css("[role=menu]"), "2 posts left")
+}
+
+test "booked steps are a copy, and adopting and cancelling are one change each" {
+  set_time_limit(120s)
+  tab = open_with_plans([("Train", train)])
+  tab.click("Adopt Train")
+  tab.click("Edit Train")
+  tab.click("Remove step 4")
+  tab.click("Save plan")
+  run_months(tab, 1)
+  expect booked_steps(tab) == march_steps
+  tab.double_click("Cancel 1 Mar 2027, Work first on: Nearest expiry")
+  expect booked_steps(tab) == march_steps[1..] and marks(tab) == 1
+  change_office(tab, "The surge")
+  expect tab.has_text(css("dialog"), "2 changes will be lost.")
+  tab.click(css("dialog button", text: "Cancel"))
+  tab.click("Undo")
+  expect booked_steps(tab) == march_steps
+}
+
+test "a booked step that a change by hand has ruled out says why, beforehand and when it's skipped" {
+  set_time_limit(120s)
+  tab = open_with_plans([("Train", train)])
+  tab.click("Adopt Train")
+  run_months(tab, 1)
+  add_staff(tab, "Requests", "Train a recruit")
+  expect booked_steps(tab) == march_steps
+  add_staff(tab, "Appeals", "Train a recruit")
+  expect booked_steps(tab)
+    == [march_steps[0], march_steps[1] + " Will be skipped: no recruit is left"]
+  tab.click("Plans")
+  expect tab.texts(css("#booked-summary")) == ["2 steps are booked. 1 will be skipped."]
+  run_months(tab, 1)
+  expect tab.count(css(".toast")) == 0
+  tab.click("Play")
+  wait(1s)
+  expect tab.count(css(".toast")) == 1
+  expect tab.has_text(
+    css(".toast"),
+    "“Train a recruit for Decisions” was skipped on 1 Mar 2027: no recruit is left.",
+  )
+
+  tab.reload()
+  expect tab.texts(css("[aria-label='Skipped steps'] li"))
+    == ["1 Mar 2027 Train a recruit for Decisions Was skipped: no recruit is left"]
+}
+
+test "a plan says which of its steps would be skipped, and a skipped step leaves no mark" {
+  set_time_limit(120s)
+  tab = open_tab("/")
+  change_office(tab, "The surge")
+  write_plan(tab, "Move", [("4 Jan 2027", "Move someone from Appeals to Decisions")])
+  expect steps_of(tab, "Move") == [
+    "4 Jan 2027 Move someone from Appeals to Decisions Will be skipped: Appeals can't spare its only trained person",
+  ]
+  tab.click("Adopt Move")
+  run_months(tab, 1)
+  expect tab.has_text(css(".toast"), "Appeals can't spare") and marks(tab) == 0
+}
