@@ -1,13 +1,63 @@
-// The page's plans. Nothing here changes the term.
+// The page's plans, and how each would end. Nothing here changes the term.
 import storage
 import widgets/dialog
+import worker
+import ./rules/comparison { Comparison, Future }
 import ./rules/plans { Plan, Plans, Steps }
+import ./rules/save { Save }
+import ./rules/steps { Step }
+import ./rules/who_pays { WhoPays }
 import ./session
 
 live saved = storage.slot("plans", Plans())
 
 // The plans of the office that's being played.
 pub live written = @saved.value.of(session.scenario)
+
+pub var is_open = not @written.is_empty() or not session.term.booked.is_empty()
+
+pub fn set_open(is_open: Bool) { @is_open = is_open }
+
+// Everything that a comparison depends on. A save is far less to send to a worker than a term.
+data Question { today: Save, plans: List<List<Step>> }
+data Answer { question: Question, compared: Comparison }
+
+live question = Question { today: Save.of(session.term), plans: @written.map(plan => plan.steps) }
+var answer: Answer? = none
+
+// It's none unless it was worked out from just this term and these plans, so it's never out of date.
+pub live compared: Comparison? =
+  if not session.is_playing and @answer is some(last) and last.question == @question {
+    last.compared
+  } else {
+    none
+  }
+
+// These take a plan's position in `written`, or none for "Carry on".
+pub fn future(position: Int?) -> Future? {
+  all = try @compared
+  if position is some(at) { all.trials[at].future } else { all.carry_on }
+}
+
+pub fn who_pays(position: Int?) -> WhoPays? { (try @compared).trials[try position].who_pays }
+
+// A run of quick changes would otherwise start a worker, and stop it, for each one.
+const time_to_settle = 200ms
+
+// Four terms take most of a second to run, so that's done off the page's thread where it can be.
+task compare {
+  run while @is_open and not session.is_playing
+  restart on @question
+
+  if @compared is not none { return }
+  await sleep(time_to_settle)
+  asked = copy @question
+  @answer = (await worker.run(() => work_out(asked))) else work_out(asked)
+}
+
+fn work_out(asked: Question) -> Answer {
+  Answer { question: asked, compared: Comparison(asked.today.restore(), asked.plans) }
+}
 
 // Returns false if the plan is new, and the office has no room for it.
 pub fn keep(id: Int?, name: Str, steps: Steps) -> Bool {
@@ -20,8 +70,8 @@ pub action ask_and_delete(plan: Plan) {
 
   session.pause()
   detail = "This can't be undone. Any steps that you've booked from it stay booked."
-  question = "Delete “{plan.name}”?"
-  if await dialog.confirm(question, detail: detail, accept: "Delete", is_destructive: true) {
+  title = "Delete “{plan.name}”?"
+  if await dialog.confirm(title, detail: detail, accept: "Delete", is_destructive: true) {
     @saved.change(it => it.delete(plan.id))
   }
 }

@@ -35,8 +35,7 @@ test "plans outlast a reload, going back, starting again and changing office" {
   tab.reload()
   change_office(tab, "The paper chase, from the start")
   change_office(tab, "The surge")
-  tab.click("Plans")
-  expect names(tab).is_empty()
+  expect tab.is_visible("Today's office, with nothing booked.") and names(tab).is_empty()
   change_office(tab, "The paper chase")
   expect names(tab) == ["Train", "Newest"] and steps_of(tab, "Train") == written
 }

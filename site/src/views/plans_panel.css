@@ -11,6 +11,10 @@ h2 button { display: flex; align-items: center; gap: 0.3rem; min-height: 2rem; f
 article { display: flex; flex-direction: column; gap: 0.4rem; padding: 0.6rem 0.75rem; border: 1px solid var(--border); border-radius: var(--radius); overflow-wrap: anywhere; outline: none; }
 h3 { margin: 0; font: 700 1.05rem/1.3 var(--font-heading); }
 .about { margin: 0; color: var(--muted-foreground); font-size: 0.82rem; }
+
+/* It keeps its room while it's being worked out, so that the buttons below don't move. */
+.who-pays { min-height: 4lh; margin: 0; font-size: 0.86rem; line-height: 1.35; }
+
 ol { margin: 0; padding: 0; list-style: none; }
 .cancel { margin-block: -0.2rem; }
 footer { display: flex; gap: 0.3rem; margin-top: auto; }

@@ -3,21 +3,22 @@ import icons { Icon }
 import ../planning
 import ../rules/calendar { day }
 import ../rules/plans { Plan, max_plans }
+import ../rules/who_pays { WhoPays, margin }
 import ../session
 import ./plan_editor { PlanEditor }
+import ./plan_table { PlanTable }
 import ./step_lines { Foreseen, Skipped, StepLine }
 
 live booked = session.term.booked
 live booked_obstacles = session.term.foresee(@booked)
 
 pub view PlansPanel() {
-  var is_open = not planning.written.is_empty() or not @booked.is_empty()
   var is_editing = false
   var edited: Plan? = none
 
   fn open_editor(plan: Plan?) {
     session.pause()
-    @is_open = true
+    planning.set_open(true)
     @edited = plan
     @is_editing = true
   }
@@ -25,8 +26,8 @@ pub view PlansPanel() {
   <section class="panel plans" aria-label="Plans, side by side" tabindex="-1">
     <header>
       <h2>
-        <button class="plain" aria-expanded={@is_open} on.click={@is_open = not @is_open}>
-          <Icon name={if @is_open { icons.chevron_down } else { icons.chevron_right }}/>"Plans"
+        <button class="plain" aria-expanded={planning.is_open} on.click={planning.set_open(not planning.is_open)}>
+          <Icon name={if planning.is_open { icons.chevron_down } else { icons.chevron_right }}/>"Plans"
         </button>
       </h2>
       <Summary/>
@@ -38,10 +39,13 @@ pub view PlansPanel() {
         <Icon name={icons.plus}/>"Write a plan"
       </button>
     </header>
-    if @is_open {
+    if planning.is_open {
+      <PlanTable/>
       <div class="side-by-side">
         <CarryOnCard/>
-        for plan in planning.written { <PlanCard plan={plan} on.edit={open_editor(plan)}/> }
+        for position, plan in planning.written {
+          <PlanCard plan={plan} who_pays={planning.who_pays(position)} on.edit={open_editor(plan)}/>
+        }
       </div>
     }
     if @is_editing {
@@ -98,12 +102,13 @@ view CarryOnCard() {
   </article>
 }
 
-view PlanCard(plan: Plan, on.edit) {
+view PlanCard(plan: Plan, who_pays: WhoPays?, on.edit) {
   live can_adopt = session.term.allows(:adopt(plan.steps))
   live obstacles = session.term.foresee(plan.steps)
 
   <article class="plan" aria-label="The plan {plan.name}">
     <h3>{plan.name}</h3>
+    <p class="who-pays">if who_pays is some(found) { {account_of(found)} }</p>
     if plan.steps.is_empty() { <p class="about">"It has no steps."</p> }
     <ol>
       for position, step in plan.steps key position {
@@ -130,4 +135,18 @@ view PlanCard(plan: Plan, on.edit) {
       </button>
     </footer>
   </article>
+}
+
+fn account_of(found: WhoPays) -> Text {
+  var text = "Nobody loses."
+  if found.loses_most is some(loser) {
+    still = if loser.is_still_waiting { " and still waiting," } else { "" }
+    text = "{loser.name}, case {loser.id}, loses most: {loser.wait} weeks{still} against {loser.wait_otherwise}."
+  }
+
+  if found.refused_sooner > 0 {
+    text += " {found.refused_sooner.with_noun("person waits", "people wait")} at least {margin} weeks less but would be left wrongly refused, which is no gain."
+  }
+
+  text
 }
