@@ -16,6 +16,7 @@
   --repeated: light-dark(#d9961a, #e8b04a);
   --expired: light-dark(#c8372d, #f2756a);
   --appeal: light-dark(#7150c2, #ab93f0);
+  --planned: light-dark(#2a5fc9, #82aaf5);
   --ghost: light-dark(#8c8578, #8f897e);
 }
 

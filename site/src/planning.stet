@@ -41,12 +41,34 @@ pub fn future(position: Int?) -> Future? {
 
 pub fn who_pays(position: Int?) -> WhoPays? { (try @compared).trials[try position].who_pays }
 
+// What's picked to be drawn on the charts. A plan goes by its id, as its position can change.
+type Choice = carry_on | plan(id: Int)
+var choice: Choice? = none
+
+pub data Picked { name: Text, position: Int? }
+
+// It's none once the plan has been deleted, or its office left.
+pub live picked: Picked? = match @choice {
+  none => none
+  some(:carry_on) => Picked { name: "Carry on", position: none }
+  some(:plan(id)) => @written
+    .find_where(plan => plan.id == id)
+    .map(at => Picked { name: @written[at].name, position: at })
+}
+
+pub fn is_picked(position: Int?) -> Bool { @picked is some(found) and found.position == position }
+
+pub fn toggle_picked(position: Int?) {
+  chosen: Choice = if position is some(at) { :plan(@written[at].id) } else { :carry_on }
+  @choice = if is_picked(position) { none } else { some(chosen) }
+}
+
 // A run of quick changes would otherwise start a worker, and stop it, for each one.
 const time_to_settle = 200ms
 
 // Four terms take most of a second to run, so that's done off the page's thread where it can be.
 task compare {
-  run while @is_open and not session.is_playing
+  run while (@is_open or @picked is not none) and not session.is_playing
   restart on @question
 
   if @compared is not none { return }

@@ -1,4 +1,4 @@
-.cards { position: relative; display: grid; grid-template-columns: repeat(5, 1fr); gap: var(--gap-between); scroll-margin-top: 6rem; }
+.cards { position: relative; display: grid; grid-template-columns: repeat(5, minmax(0, 1fr)); gap: var(--gap-between); scroll-margin-top: 6rem; }
 
 /* The hint takes no room, or the page would move under the click that takes the focus away. */
 .cards:focus-visible::after { content: "← → pick a week"; position: absolute; top: -0.7rem; left: 50%; translate: -50%; padding: 0 0.5rem; border-radius: var(--radius); background: var(--primary); color: var(--primary-foreground); font-size: 0.78rem; }
@@ -20,19 +20,26 @@ text { fill: var(--muted-foreground); font-size: 10.5px; }
 polyline { fill: none; stroke-linejoin: round; }
 polyline.yours { stroke: var(--fresh); stroke-width: 2.4; }
 polyline.alone { stroke: var(--ghost); stroke-width: 1.4; stroke-dasharray: 3 3; }
+polyline.planned { stroke: var(--planned); stroke-width: 1.8; }
 path.change { fill: var(--foreground); }
 circle.yours { fill: var(--fresh); }
 circle.alone { fill: var(--ghost); }
+circle.planned { fill: var(--planned); }
+
+.ahead { display: flex; margin: 0.2rem 0 0; color: var(--planned); font-size: 0.76rem; white-space: pre; }
+.ahead span { overflow: hidden; text-overflow: ellipsis; }
 
 .key { display: flex; flex-wrap: wrap; gap: 0.1rem 1.1rem; margin: 0.4rem 0.2rem 0; color: var(--muted-foreground); font-size: 0.78rem; }
 .key .note { margin-left: auto; }
-.key .yours::before, .key .alone::before { content: ""; display: inline-block; width: 1.2rem; margin-right: 0.4rem; vertical-align: middle; }
+.key .yours::before, .key .alone::before, .key .planned::before { content: ""; display: inline-block; width: 1.2rem; margin-right: 0.4rem; vertical-align: middle; }
 .key .change::before { content: "▲"; margin-right: 0.3rem; color: var(--foreground); font-size: 0.6rem; }
 .key .yours::before { border-top: 3px solid var(--fresh); }
 .key .alone::before { border-top: 2px dashed var(--ghost); }
+.key .planned::before { border-top: 2px solid var(--planned); }
+.key .planned { min-width: 0; overflow-wrap: anywhere; }
 
 @media (max-width: 1100px) {
-  .cards { grid-template-columns: repeat(6, 1fr); }
+  .cards { grid-template-columns: repeat(6, minmax(0, 1fr)); }
   article { grid-column: span 2; }
   article:nth-child(-n + 2) { grid-column: span 3; }
   .key .note { margin-left: 0; }

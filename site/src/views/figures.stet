@@ -1,6 +1,9 @@
-// The running figures, each with a chart that sets it against the same office left alone.
+// The running figures, each with a chart that sets it against the same office left alone, and
+// draws the future of any plan that's picked.
+import ../planning
 import ../rules/calendar { handover, last_week }
 import ../rules/measures { Measure, round_up }
+import ../rules/report { Report }
 import ../rules/term { first_reading }
 import ../session
 
@@ -14,6 +17,13 @@ const plot_bottom = 84.0
 var pointed_week: Int? = none
 
 live shown_week = @pointed_week else session.week
+
+// It's empty if no plan is picked, or while its figures are hidden.
+live picked_readings: List<Report> = if planning.picked is some(picked) {
+  planning.future(picked.position)?.readings else []
+} else {
+  []
+}
 
 // Returns false if the key isn't one for the charts.
 fn pick_week(key: Str) -> Bool {
@@ -46,6 +56,7 @@ pub view Figures() {
     <p class="key">
       <span class="yours">"Your office"</span>
       <span class="alone">"The same office, left alone"</span>
+      if planning.picked is some(picked) { <span class="planned">"Ahead: {picked.name}"</span> }
       <span class="change">"You changed something"</span>
       <span class="note">
         "Week of {calendar.day(@shown_week)}. Waits run from the first application, and count everyone still waiting or decided in the past quarter."
@@ -57,6 +68,7 @@ pub view Figures() {
 view Figure(measure: Measure) {
   live yours = session.term.readings.map(report => measure.of(report))
   live alone = session.left_alone.readings.map(report => measure.of(report))
+  live planned = @picked_readings.map(report => measure.of(report))
 
   <article class="panel" data-measure={measure.name}>
     <h2>{measure.label}</h2>
@@ -71,12 +83,20 @@ view Figure(measure: Measure) {
       <span>{measure.unit}</span>
       <small>"Left alone: {measure.format(@alone[@shown_week - first_reading])}"</small>
     </p>
-    <Chart label={measure.label} yours={@yours} alone={@alone}/>
+    <Chart label={measure.label} yours={@yours} alone={@alone} planned={@planned}/>
+    if planning.picked is some(picked) {
+      figure = @planned.get((@pointed_week else last_week) - first_reading)
+      <p class="ahead">
+        <span>{picked.name}</span>
+        if @pointed_week is none { " at the end" }
+        ": "<b>{figure.map(found => measure.format(found)) else "…"}</b>" {measure.unit}"
+      </p>
+    }
   </article>
 }
 
-view Chart(label: Str, yours: List<F64>, alone: List<F64>) {
-  live top = round_up(max(yours.max() else 0.0, alone.max() else 0.0))
+view Chart(label: Str, yours: List<F64>, alone: List<F64>, planned: List<F64>) {
+  live top = round_up((yours + alone + planned).max() else 0.0)
 
   <svg
     viewBox="0 0 {width} {height}"
@@ -105,9 +125,15 @@ view Chart(label: Str, yours: List<F64>, alone: List<F64>) {
       <path class="change" d="M {x_of(week).to_fixed(1)} {plot_bottom - 6.0} l 3.5 6 h -7 z"/>
     }
     <polyline class="alone" points={points(alone, @top)}/>
+    if not planned.is_empty() {
+      <polyline class="planned" points={points(planned, @top, from: session.week)}/>
+    }
     <polyline class="yours" points={points(yours, @top)}/>
     if alone.get(@shown_week - first_reading) is some(figure) {
       <circle class="alone" cx={x_of(@shown_week)} cy={y_of(figure, @top)} r="2.5"/>
+    }
+    if @shown_week > session.week and planned.get(@shown_week - first_reading) is some(figure) {
+      <circle class="planned" cx={x_of(@shown_week)} cy={y_of(figure, @top)} r="3"/>
     }
     if yours.get(@shown_week - first_reading) is some(figure) {
       <circle class="yours" cx={x_of(@shown_week)} cy={y_of(figure, @top)} r="3.5"/>
@@ -127,10 +153,10 @@ fn week_at(x: F64) -> Int {
     + ((x - plot_left) / week_width).round().to_int_clamped(0, last_week - first_reading)
 }
 
-fn points(figures: [F64], top: Int) -> Text {
+fn points(figures: [F64], top: Int, from: Int = first_reading) -> Text {
   var text = ""
-  for index, figure in figures {
-    text += "{x_of(first_reading + index).to_fixed(1)},{y_of(figure, top).to_fixed(1)} "
+  for index, figure in figures[from - first_reading..] {
+    text += "{x_of(from + index).to_fixed(1)},{y_of(figure, top).to_fixed(1)} "
   }
 
   text

@@ -1,5 +1,6 @@
-import test_tabs { css, open_tab }
-import ./reading { expected_figures, figures, run_months, term_after }
+import test_tabs { BrowserTab, css, open_tab, wait }
+import ../rules/samples { newest, train }
+import ./reading { expected_figures, figures, open_with_plans, run_months, term_after }
 
 with test_tabs
 
@@ -73,4 +74,52 @@ test "the dashed line runs to the end of the term" {
   // It ends at 1,013 of 1,500.
   expect expected_figures(term_after(104))[2] == "1,013"
   expect drawn.words().list().size == 131 and drawn.ends_with(" 256.0,31.3 ")
+}
+
+fn ahead(tab: BrowserTab) -> List<Text> { tab.texts(css(".ahead b")) }
+
+test "picking a plan draws its future on every chart, from this week to the end" {
+  set_time_limit(120s)
+  tab = open_with_plans([("Newest", newest), ("Train", train)])
+  run_months(tab, 1)
+  tab.click("Draw Train on the charts")
+  wait(1s)
+  var played = term_after(4)
+  played.make(:adopt(train))
+  played.run_until(last_week)
+  expect tab.count(css("polyline.planned")) == 5 and ahead(tab) == expected_figures(played)
+
+  // It goes from today's 456 to 170, of 1,500.
+  drawn = tab.attribute(css("[data-measure=still_waiting] polyline.planned"), "points") else ""
+  expect drawn.words().list().size == 101
+  expect drawn.starts_with("83.7,60.3 ") and drawn.ends_with(" 256.0,75.2 ")
+
+  // The plan overturns far more than the office left alone, whose chart stops at 15.
+  highest = played.readings.map(reading => reading.overturned).max() else 0
+  expect 20 < highest <= 30 and tab.texts(css("[data-measure=overturned] .level")) == ["0", "30"]
+
+  tab.press_in(css(".cards"), "left")
+  expect ahead(tab) == expected_figures(term_after(3))
+  tab.click("Delete Newest")
+  tab.click(css("dialog button", text: "Delete"))
+  wait(1s)
+  expect ahead(tab) == expected_figures(played)
+  tab.click("Draw Train on the charts")
+  expect tab.count(css(".planned, .ahead")) == 0
+}
+
+test "a future that's drawn goes once it's out of date, and comes back even with the plans folded" {
+  set_time_limit(120s)
+  tab = open_tab("/")
+  tab.click("Plans")
+  tab.click("Draw Carry on on the charts")
+  wait(1s)
+  expect ahead(tab) == expected_figures(term_after(104))
+  tab.click("Plans")
+  tab.click("Oldest case")
+  expect tab.count(css("polyline.planned")) == 0 and ahead(tab) == List.filled(5, "…")
+  wait(1s)
+  expect ahead(tab) == expected_figures(term_after(104, [:set_order(:longest_wait)]))
+  tab.click("Play")
+  expect tab.count(css("polyline.planned")) == 0
 }

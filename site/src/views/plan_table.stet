@@ -43,7 +43,7 @@ pub view PlanTable() {
     <data_table.Table table={@table} label="How each plan ends" class="in-pane">
       view cell(row, field) {
         match (Heading.from_name(field), planning.future(row.position)) {
-          (none, _) => <b class="name">{row.name}</b>
+          (none, _) => <Name row={row}/>
           (some(_), none) => "…"
           (some(heading), some(future)) => <Figure
             heading={heading}
@@ -54,7 +54,7 @@ pub view PlanTable() {
       }
     </data_table.Table>
     <p class="about">
-      "As they'd stand in {month(last_week)}, with the same applicants and post. People lose if they'd wait at least {margin} weeks longer than under “Carry on”, and gain if at least {margin} weeks less."
+      "As they'd stand in {month(last_week)}, with the same applicants and post. People lose if they'd wait at least {margin} weeks longer than under “Carry on”, and gain if at least {margin} weeks less. Pick one to draw it on the charts."
     </p>
     <p id="compared-status" role="status">
       if session.is_playing {
@@ -64,6 +64,17 @@ pub view PlanTable() {
       }
     </p>
   </div>
+}
+
+view Name(row: Row) {
+  <button
+    class="small name"
+    aria-label="Draw {row.name} on the charts"
+    aria-pressed={planning.is_picked(row.position)}
+    on.click={planning.toggle_picked(row.position)}
+  >
+    <Icon name={icons.chart_line}/>{row.name}
+  </button>
 }
 
 view Figure(heading: Heading, future: Future, who_pays: WhoPays?) {
