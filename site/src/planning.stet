@@ -1,7 +1,7 @@
 // The page's plans, and how each would end. Nothing here changes the term.
 import storage
-import widgets/dialog
 import worker
+import widgets/dialog
 import ./rules/comparison { Comparison, Future }
 import ./rules/plans { Plan, Plans, Steps }
 import ./rules/save { Save }
@@ -25,13 +25,15 @@ data Answer { question: Question, compared: Comparison }
 live question = Question { today: Save.of(session.term), plans: @written.map(plan => plan.steps) }
 var answer: Answer? = none
 
-// It's none unless it was worked out from just this term and these plans, so it's never out of date.
-pub live compared: Comparison? =
-  if not session.is_playing and @answer is some(last) and last.question == @question {
-    last.compared
-  } else {
-    none
-  }
+// It's none unless it was worked out from just this term and these plans, so it's never out of
+// date.
+pub live compared: Comparison? = if not session.is_playing
+    and @answer is some(last)
+    and last.question == @question {
+  last.compared
+} else {
+  none
+}
 
 // These take a plan's position in `written`, or none for "Carry on".
 pub fn future(position: Int?) -> Future? {

@@ -110,7 +110,8 @@ fn run_until(week: Int) {
   for attempt in @term.attempts[earlier..] {
     obstacle = attempt.obstacle else continue
     step = attempt.step
-    notice = "“{step.adjustment.label()}” was skipped on {calendar.day(step.week)}: {obstacle.reason()}."
+    notice =
+      "“{step.adjustment.label()}” was skipped on {calendar.day(step.week)}: {obstacle.reason()}."
     toasts.show(notice, kind: :warning, duration: time_to_read)
   }
 }

@@ -40,7 +40,7 @@ pub view PlanTable() {
   live table = data_table.table(@rows, row => row.id, @columns)
 
   <div class="compared" aria-busy={planning.compared is none}>
-    <data_table.Table table={@table} label="How each plan ends" class="in-pane">
+    <data_table.Table table={@table} label="How each plan ends">
       view cell(row, field) {
         match (Heading.from_name(field), planning.future(row.position)) {
           (none, _) => <Name row={row}/>
@@ -54,7 +54,7 @@ pub view PlanTable() {
       }
     </data_table.Table>
     <p class="about">
-      "As they'd stand in {month(last_week)}, with the same applicants and post. People lose if they'd wait at least {margin} weeks longer than under “Carry on”, and gain if at least {margin} weeks less. Pick one to draw it on the charts."
+      "As they'd stand in {month(last_week)}, with the same applicants and post. Years, requests and decisions are for the whole term. People lose if they'd wait at least {margin} weeks longer than under “Carry on”, and gain if at least {margin} weeks less. Pick one to draw it on the charts."
     </p>
     <p id="compared-status" role="status">
       if session.is_playing {

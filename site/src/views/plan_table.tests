@@ -30,9 +30,11 @@ test "each plan shows its figures and who pays, against whatever is booked" {
   tab = open_with_plans([("Train", train), ("Newest", newest)])
   expect settled_rows(tab)
     == [left_alone, "Train {under_train} 294 1,134", "Newest {under_newest} 168 1,326"]
-  expect tab.texts(css(".who-pays")) == [
-    "Luis Reilly, case 1450, loses most: 49 weeks against 23. 34 people wait at least 4 weeks less but would be left wrongly refused, which is no gain.",
-    "Nadia Pryce, case 666, loses most: 142 weeks and still waiting, against 40. 38 people wait at least 4 weeks less but would be left wrongly refused, which is no gain.",
+  expect tab.texts(css(".who-pays p")) == [
+    "Luis Reilly, case 1450, loses most: 49 weeks against 23.",
+    "Not counted as gaining: 34 who'd wait less, but be left wrongly refused.",
+    "Nadia Pryce, case 666, loses most: 142 weeks and still waiting, against 40.",
+    "Not counted as gaining: 38 who'd wait less, but be left wrongly refused.",
   ]
   expect tab.is_checked("All at once") and tab.is_disabled("Undo")
   expect tab.is_visible("About to need everything again (153)")
@@ -41,11 +43,10 @@ test "each plan shows its figures and who pays, against whatever is booked" {
   tab.click("Adopt Train")
   expect settled_rows(tab)
     == ["Carry on {under_train} – –", "Train {under_train} 0 0", "Newest {under_newest} 376 933"]
-  [trained, reordered] = tab.texts(css(".who-pays")) else panic("there are two")
-  expect trained == "Nobody loses."
-  expect reordered.starts_with(
-    "Emeka Petrov, case 1212, loses most: 118 weeks and still waiting, against 17."
-  )
+  expect tab.texts(css(".who-pays p:first-child")) == [
+    "Nobody loses.",
+    "Emeka Petrov, case 1212, loses most: 118 weeks and still waiting, against 17.",
+  ]
 }
 
 // The same seven figures, from the page's account of the finished term.

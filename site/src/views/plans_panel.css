@@ -13,7 +13,8 @@ h3 { margin: 0; font: 700 1.05rem/1.3 var(--font-heading); }
 .about { margin: 0; color: var(--muted-foreground); font-size: 0.82rem; }
 
 /* It keeps its room while it's being worked out, so that the buttons below don't move. */
-.who-pays { min-height: 4lh; margin: 0; font-size: 0.86rem; line-height: 1.35; }
+.who-pays { min-height: 4lh; font-size: 0.86rem; line-height: 1.35; }
+.who-pays p { margin: 0; }
 
 ol { margin: 0; padding: 0; list-style: none; }
 .cancel { margin-block: -0.2rem; }

@@ -3,7 +3,7 @@ import icons { Icon }
 import ../planning
 import ../rules/calendar { day }
 import ../rules/plans { Plan, max_plans }
-import ../rules/who_pays { WhoPays, margin }
+import ../rules/who_pays { WhoPays }
 import ../session
 import ./plan_editor { PlanEditor }
 import ./plan_table { PlanTable }
@@ -26,8 +26,13 @@ pub view PlansPanel() {
   <section class="panel plans" aria-label="Plans, side by side" tabindex="-1">
     <header>
       <h2>
-        <button class="plain" aria-expanded={planning.is_open} on.click={planning.set_open(not planning.is_open)}>
-          <Icon name={if planning.is_open { icons.chevron_down } else { icons.chevron_right }}/>"Plans"
+        <button
+          class="plain"
+          aria-expanded={planning.is_open}
+          on.click={planning.set_open(not planning.is_open)}
+        >
+          <Icon name={if planning.is_open { icons.chevron_down } else { icons.chevron_right }}/>
+          "Plans"
         </button>
       </h2>
       <Summary/>
@@ -108,7 +113,9 @@ view PlanCard(plan: Plan, who_pays: WhoPays?, on.edit) {
 
   <article class="plan" aria-label="The plan {plan.name}">
     <h3>{plan.name}</h3>
-    <p class="who-pays">if who_pays is some(found) { {account_of(found)} }</p>
+    <div class="who-pays">
+      if who_pays is some(found) { <Payers found={found}/> }
+    </div>
     if plan.steps.is_empty() { <p class="about">"It has no steps."</p> }
     <ol>
       for position, step in plan.steps key position {
@@ -137,16 +144,18 @@ view PlanCard(plan: Plan, who_pays: WhoPays?, on.edit) {
   </article>
 }
 
-fn account_of(found: WhoPays) -> Text {
-  var text = "Nobody loses."
-  if found.loses_most is some(loser) {
-    still = if loser.is_still_waiting { " and still waiting," } else { "" }
-    text = "{loser.name}, case {loser.id}, loses most: {loser.wait} weeks{still} against {loser.wait_otherwise}."
-  }
-
+view Payers(found: WhoPays) {
+  <p>
+    if found.loses_most is some(loser) {
+      still = if loser.is_still_waiting { " and still waiting," } else { "" }
+      "{loser.name}, case {loser.id}, loses most: {loser.wait} weeks{still} against {loser.wait_otherwise}."
+    } else {
+      "Nobody loses."
+    }
+  </p>
   if found.refused_sooner > 0 {
-    text += " {found.refused_sooner.with_noun("person waits", "people wait")} at least {margin} weeks less but would be left wrongly refused, which is no gain."
+    <p class="about">
+      "Not counted as gaining: {found.refused_sooner} who'd wait less, but be left wrongly refused."
+    </p>
   }
-
-  text
 }

@@ -106,3 +106,57 @@ test "a plan says which of its steps would be skipped, and a skipped step leaves
   run_months(tab, 1)
   expect tab.has_text(css(".toast"), "Appeals can't spare") and marks(tab) == 0
 }
+
+test "every figure and button is on the screen at any width, however long a name is" {
+  set_time_limit(240s)
+  long = "W".repeat(80)
+  tab = open_with_plans([("Train", train), ("Newest", newest), (long, train + train + train)])
+  tab.click("Adopt {long}")
+  tab.click("Draw {long} on the charts")
+  wait(1s)
+  for width in [320, 390, 667, 769, 1001] {
+    tab.resize(width, 740)
+    expect not tab.overflows_horizontally(css("html"))
+    boxes = tab.bounding_boxes(css(".compared td, .plans button"))
+    expect boxes.size > 40 and boxes.all(box => box.x >= 0.0 and box.x + box.width <= F64(width))
+    tab.click("Edit {long}")
+    expect not tab.overflows_horizontally(css("dialog"))
+    tab.press("escape")
+  }
+}
+
+fn tab_to(tab: BrowserTab, target: Str, key: Str = "tab") {
+  for _ in 0..12 {
+    if tab.is_focused(target) { return }
+    tab.press(key)
+  }
+
+  expect tab.is_focused(target)
+}
+
+test "a plan can be written, picked, adopted, cancelled and deleted by the keys alone" {
+  set_time_limit(120s)
+  tab = open_tab("/")
+  tab_to(tab, "Write a plan")
+  tab.press("enter")
+  expect tab.is_focused("Name")
+  tab.type("Name", "Time")
+  tab_to(tab, "Add a step")
+  tab.press("enter")
+  expect tab.is_focused("Date of step 1")
+  tab_to(tab, "Save plan")
+  tab.press("enter")
+  tab_to(tab, "Draw Time on the charts")
+  tab.press("space")
+  expect tab.is_visible("Ahead: Time")
+  tab_to(tab, "Adopt Time")
+  tab.press("enter")
+  tab_to(tab, "Cancel 4 Jan 2027, Ask for evidence: Timed together", key: "shift+tab")
+  tab.press("enter")
+  expect booked_steps(tab).is_empty() and tab.is_focused(css(".carry-on"))
+  tab_to(tab, "Delete Time")
+  tab.press("enter")
+  tab_to(tab, css("dialog button", text: "Delete"))
+  tab.press("enter")
+  expect tab.count(css(".plan")) == 0 and tab.is_focused(css(".plans"))
+}
