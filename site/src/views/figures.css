@@ -11,7 +11,7 @@ h2 { font: 600 0.82rem var(--font-sans); color: var(--muted-foreground); }
 .reading span, .reading small { color: var(--muted-foreground); font-size: 0.76rem; }
 .reading small { margin-left: auto; }
 
-svg { display: block; width: 100%; touch-action: pan-y; }
+svg { display: block; width: 100%; overflow: visible; touch-action: pan-y; }
 text { fill: var(--muted-foreground); font-size: 10.5px; }
 .level { text-anchor: end; }
 .year { text-anchor: middle; }
@@ -45,10 +45,17 @@ circle.planned { fill: var(--planned); }
   .key .note { margin-left: 0; }
 }
 
-@media (max-width: 600px) {
+@media (min-width: 761px) and (max-width: 1100px) {
+  article:nth-child(n + 3) text { font-size: 13px; }
+}
+
+/* A chart's labels shrink with it, so on a phone the charts go two abreast, and then one. */
+@media (max-width: 760px) {
   .cards { grid-template-columns: repeat(2, minmax(0, 1fr)); }
-  article, article:nth-child(2) { grid-column: auto; }
-  article:first-child { grid-column: span 2; }
-  article:not(:first-child) .reading small { flex-basis: 100%; }
-  article:not(:first-child) text { font-size: 13px; }
+  article, article:nth-child(-n + 2) { grid-column: auto; }
+  text { font-size: 11.5px; }
+}
+
+@media (max-width: 600px) {
+  .cards { grid-template-columns: minmax(0, 1fr); }
 }

@@ -123,3 +123,17 @@ test "a future that's drawn goes once it's out of date, and comes back even with
   tab.click("Play")
   expect tab.count(css("polyline.planned")) == 0
 }
+
+test "on a phone, either way up, the charts' labels can be read and none is cut off" {
+  set_time_limit(120s)
+  tab = open_tab("/")
+  for pixels in [320, 390, 601, 667, 761, 844] {
+    tab.resize(pixels, 740)
+    for measure in Measure.all {
+      card = tab.bounding_box(css("[data-measure={measure.name}]"))
+      labels = tab.bounding_boxes(css("[data-measure={measure.name}] text"))
+      expect labels.size == 4 and labels.all(label => label.height >= 11.0 and label.x > card.x)
+      expect labels.all(label => labels.count(other => other.overlaps(label)) == 1)
+    }
+  }
+}

@@ -11,8 +11,9 @@ h2 small { margin-left: 0.3rem; color: var(--muted-foreground); font: 400 0.78re
 .legend li::before { content: ""; display: inline-block; width: 0.65rem; height: 0.65rem; margin-right: 0.3rem; border-radius: 50%; background: var(--tone); }
 .legend b { color: var(--foreground); }
 
-.scroller { margin-top: 0.4rem; overflow-x: auto; }
-svg { display: block; width: 100%; min-width: 44rem; }
+.floor { margin-top: 0.4rem; }
+svg { display: block; width: 100%; }
+.folded svg { max-width: 26rem; margin-inline: auto; }
 
 .bay { fill: var(--muted); }
 .onward { fill: none; stroke: var(--ghost); stroke-width: 2; stroke-linecap: round; stroke-linejoin: round; }
@@ -23,6 +24,8 @@ svg { display: block; width: 100%; min-width: 44rem; }
 .dot:hover { stroke: var(--foreground); }
 
 .loop text { fill: var(--foreground); font-size: 14px; text-anchor: middle; }
+.loop .beside { text-anchor: start; }
+.folded .loop text { font-size: 16px; }
 .loop.idle path { opacity: 0.3; }
 .pipe { fill: none; stroke: var(--tone); }
 .arrow { fill: var(--tone); }

@@ -1,4 +1,4 @@
-import test_tabs { css, open_tab }
+import test_tabs { BoundingBox, css, open_tab }
 import ./reading { repeat_weeks, run_months, term_after }
 
 with test_tabs
@@ -41,4 +41,33 @@ test "a loop is as thick as the work that it brings back" {
   // From 1.5 pixels, they grow by 13 for 900 repeats or 120 appeals. There were 399 and 23.
   expect tab.attribute(css(".repeated .pipe"), "style")?.contains(": 7.26") == some(true)
   expect tab.attribute(css(".on_appeal .pipe"), "style")?.contains(": 3.99") == some(true)
+}
+
+fn is_inside(inner: BoundingBox, outer: BoundingBox) -> Bool {
+  inner.x >= outer.x
+    and inner.x + inner.width <= outer.x + outer.width
+    and inner.y >= outer.y
+    and inner.y + inner.height <= outer.y + outer.height
+}
+
+test "at any width, all five piles are in view, each with its own dots and a label that can be read" {
+  set_time_limit(120s)
+  tab = open_tab("/")
+  tab.set_reduced_motion(true)
+  tab.click("Change office")
+  tab.click("The clearance drive")
+  piles = tab.texts(css(".count")).map(text => text.cut(' ').0.to_int() else -1)
+  for pixels in [320, 390, 760, 761, 1200] {
+    tab.resize(pixels, 740)
+    panel = tab.bounding_box(css("[aria-label='The office']"))
+    expect panel.x + panel.width <= F64(pixels)
+    (bays, dots) = (tab.bounding_boxes(css(".bay")), tab.bounding_boxes(css(".dot")))
+    expect bays.map(bay => dots.count(dot => is_inside(dot, bay))) == piles
+    labels = tab.bounding_boxes(css(".floor text"))
+    boxes = bays + labels
+    expect boxes.all(
+      box => is_inside(box, panel) and boxes.count(other => other.overlaps(box)) == 1
+    )
+    expect labels.all(label => label.height >= 10.0)
+  }
 }

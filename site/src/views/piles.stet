@@ -7,7 +7,7 @@ pub const pile_height = 150.0
 const fewest_columns = 15
 
 // `height` is measured up from the foot of the pile.
-pub data Dot { key id: Int, mark: Mark, x: F64, height: F64, radius: F64 }
+pub data Dot { key id: Int, station: Station, mark: Mark, x: F64, height: F64, radius: F64 }
 
 pub fn center_of(station: Station) -> F64 { (F64(Int(station)) + 0.5) * station_width }
 
@@ -22,7 +22,14 @@ pub fn stack(spots: [Spot]) -> List<Dot> {
     sizes[Int(spot.station)] += 1
     x = center_of(spot.station) - pile_width / 2.0 + (F64(place % columns) + 0.5) * pitch
     height = (F64(place / columns) + 0.5) * pitch
-    dots.push(Dot { id: spot.id, mark: spot.mark, x, height, radius: pitch * 0.42 })
+    dots.push(Dot {
+      id: spot.id,
+      station: spot.station,
+      mark: spot.mark,
+      x,
+      height,
+      radius: pitch * 0.42,
+    })
   }
 
   dots.sorted_by(dot => dot.id)
