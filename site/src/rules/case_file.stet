@@ -111,6 +111,11 @@ pub fn Case.standing_decision(self) -> Decision? {
 
 // Whether the person qualifies, and their refusal still stands.
 pub fn Case.is_wrongly_refused(self) -> Bool {
+  claim result
+    == (@applicant.merits.is_eligible
+      and not @is_open()
+      and @decisions[@decisions.size - 1].outcome == :refused)
+
   @applicant.merits.is_eligible and @standing_decision()?.outcome == some(Outcome.refused)
 }
 

@@ -1,10 +1,11 @@
 // Runs plans side by side to the end of the term. Each is adopted in a copy of the real term, by
 // the move that the manager would make, so there's no second set of rules for it to go by.
-import ./calendar { last_week }
-import ./report { Report }
+import ./calendar { handover, last_week }
+import ./office { keeps_cases }
+import ./report { Report, waits }
 import ./steps { Step }
 import ./targets { Target }
-import ./term { Term }
+import ./term { Term, weeks_on }
 import ./who_pays { WhoPays, who_pays }
 
 pub data Score { figure: Text, is_met: Bool }
@@ -13,6 +14,9 @@ pub data Score { figure: Text, is_met: Bool }
 pub data Future { scores: List<Score>, totals: Report, readings: List<Report> }
 
 pub fn Future.of(ended: Term) -> Future {
+  claim result.totals.waits == waits(ended.office.cases, handover, ended.office.week)
+  claim result.readings == ended.readings
+
   scores = Target.all.map(target => Score {
     figure: target.figure_text(ended),
     is_met: target.is_met(ended),
@@ -29,22 +33,46 @@ pub data Trial { future: Future, who_pays: WhoPays }
 pub data Comparison { carry_on: Future, trials: List<Trial> }
 
 pub fn Comparison.new(today: Term, plans: [List<Step>]) -> Comparison {
+  claim identical(result.carry_on, Future.of(run_out(today)))
+  claim result.trials.size == plans.size
+  claim every i, steps in plans {
+    identical(result.trials[i], try_plan(today, steps, run_out(today)))
+  }
+
   carried_on = run_out(today)
   trials = plans.map(steps => try_plan(today, steps, carried_on))
   Comparison { carry_on: Future.of(carried_on), trials }
 }
 
 fn try_plan(today: Term, steps: [Step], carried_on: Term) -> Trial {
-  var supposed = copy today
-  supposed.make(:adopt(copy steps))
-  ended = run_out(supposed)
+  claim identical(result.future, Future.of(run_out(adopted(today, steps))))
+  claim result.who_pays
+    == who_pays(run_out(adopted(today, steps)).office.cases, carried_on.office.cases, last_week)
+
+  ended = run_out(adopted(today, steps))
   Trial {
     future: Future.of(ended),
     who_pays: who_pays(ended.office.cases, carried_on.office.cases, last_week),
   }
 }
 
+fn adopted(today: Term, steps: [Step]) -> Term {
+  claim identical(result.office, today.office)
+  claim if not today.is_over() {
+    result.booked == steps.filter(step => step.week >= today.week())
+  }
+
+  var supposed = copy today
+  supposed.make(:adopt(copy steps))
+  supposed
+}
+
 pub fn run_out(take played: Term) -> Term {
+  claim identical(result, weeks_on(old played, last_week - old played.week()))
+
+  // Every wait still runs from the same first application.
+  claim keeps_cases(old played.office.cases, result.office.cases)
+
   played.run_until(last_week)
   played
 }

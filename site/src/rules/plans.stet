@@ -14,7 +14,7 @@ pub data Plan { key id: Int, scenario: Scenario, name: Text, steps: Steps }
 
 // No id is used twice, so an edit in one tab can't land on a plan that's new in another.
 pub type Plans { written: List<Plan> = [], next_id: Int = 0 }
-  claim every scenario: Scenario {
+  claim every scenario in Scenario.all {
     @written.count(plan => plan.scenario == scenario) <= max_plans
   }
 

@@ -45,8 +45,21 @@ pub fn Adjustment.obstacle(self, staff: Staff, policy: Policy) -> Obstacle? {
   }
 }
 
+// An instruction always ends up in force, and leaves the other two alone.
+spec fn instructed(policy: Policy, adjustment: Adjustment) -> Policy {
+  match adjustment {
+    :set_timing(timing) => Policy { ..policy, timing }
+    :set_order(order) => Policy { ..policy, order }
+    :set_pace(pace) => Policy { ..policy, pace }
+    :transfer(_, _) | :recruit(_) => policy
+  }
+}
+
 // Returns the obstacle if there is one, and then changes nothing.
 pub fn Adjustment.try_to_make(self, edit staff: Staff, edit policy: Policy) -> Obstacle? {
+  claim policy == instructed(old policy, self)
+  claim if result is not none { identical(staff, old staff) and policy == old policy }
+
   if @obstacle(staff, policy) is some(obstacle) { return obstacle }
   match self {
     :set_timing(timing) => policy.timing = timing
@@ -70,10 +83,25 @@ pub data Attempt { step: Step, obstacle: Obstacle? }
 // The steps that aren't past, as they're listed.
 pub fn still_ahead(steps: [Step], now: Int) -> List<Step> { steps.filter(step => step.week >= now) }
 
+// The instructions once that week's steps have been made, so the last to be listed wins.
+pub spec fn policy_after(steps: [Step], week: Int, before: Policy) -> Policy {
+  claim if (every step in steps { step.week != week }) { result == before }
+
+  last = steps.last() else return before
+  earlier = policy_after(steps[..steps.size - 1], week, before)
+  if last.week == week { instructed(earlier, last.adjustment) } else { earlier }
+}
+
 // Makes one week's steps, in the order listed.
 pub fn make_due(steps: [Step], week: Int, edit staff: Staff, edit policy: Policy) -> List<Attempt> {
+  claim result.map(attempt => attempt.step) == steps.filter(step => step.week == week)
+  claim policy == policy_after(steps, week, old policy)
+  claim if (every step in steps { step.week != week }) { identical(staff, old staff) }
+
   var attempts = List<Attempt>()
-  for step in steps {
+  for at, step in steps {
+    invariant policy == policy_after(steps[..at], week, old policy)
+
     if step.week != week { continue }
     obstacle = step.adjustment.try_to_make(edit staff, edit policy)
     attempts.push(Attempt { step, obstacle })

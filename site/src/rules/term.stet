@@ -5,7 +5,7 @@ import ./policy { Order, Policy, Timing }
 import ./report { Report, quarter, waits }
 import ./scenario { Scenario }
 import ./staff { Desk, Staff }
-import ./steps { Adjustment, Attempt, Obstacle, Step, make_due, still_ahead }
+import ./steps { Adjustment, Attempt, Obstacle, Step, make_due, policy_after, still_ahead }
 import ./verdict { Pace }
 import ./world { World }
 
@@ -49,6 +49,8 @@ pub type Term {
   // Neither time nor any move of the manager's drops a case or moves its clock.
   claim every method { keeps_cases(old @office.cases, @office.cases) }
   claim @office.world.seed == @scenario.seed
+  // No step stays booked once its week has been run.
+  claim every step in @booked { step.week >= @office.week }
   // There's a reading for every week, and this week's counts everyone who's still waiting.
   claim @readings.size == max(@office.week - first_reading + 1, 0)
   claim if @readings.last() is some(latest) {
@@ -110,17 +112,50 @@ pub fn Term.after_due_steps(self) -> (Staff, Policy) {
 // It stops at the end of the term, if that comes first.
 pub fn Term.run_until(edit self, week: Int) {
   claim @office.week == max(old @office.week, min(week, last_week))
-  claim if old @booked.is_empty() {
+
+  // Only a booked step can change the instructions as time passes.
+  claim if (every step in old @booked { step.week >= week }) {
     @office.policy == old @office.policy
       and reviews_at(old @office.policy.pace, old @office.cases, @office.cases)
   }
 
-  while @week() < week and not @is_over() { @pass_week() }
+  claim identical(self, weeks_on(old self, @office.week - old @office.week))
+
+  while @week() < week and not @is_over() {
+    invariant identical(self, weeks_on(old self, @office.week - old @office.week))
+
+    @pass_week()
+  }
+}
+
+fn a_week_on(played: Term) -> Term {
+  var later = copy played
+  later.pass_week()
+  later
+}
+
+// The term after that many weeks, run one at a time.
+pub spec fn weeks_on(played: Term, weeks: Int) -> Term {
+  if weeks <= 0 { played } else { a_week_on(weeks_on(played, weeks - 1)) }
+}
+
+// So a term ends the same whether it's played, run by months, or run all at once as a plan is.
+pub proof fn stopping_changes_nothing(played: Term, first: Int, second: Int) {
+  require first >= 0 and second >= 0
+  claim identical(weeks_on(weeks_on(played, first), second), weeks_on(played, first + second))
+
+  if second > 0 { stopping_changes_nothing(played, first, second - 1) }
 }
 
 fn Term.pass_week(edit self) {
   claim @office.week == old @office.week + 1
-  claim if old @booked.is_empty() { @booked.is_empty() and @office.policy == old @office.policy }
+
+  // The week's steps are tried once each, in order, and before any of its work is done.
+  claim @attempts.map(attempt => attempt.step)
+    == old @attempts.map(attempt => attempt.step)
+      + (old @booked).filter(step => step.week == old @office.week)
+  claim @booked == (old @booked).filter(step => step.week > old @office.week)
+  claim @office.policy == policy_after(old @booked, old @office.week, old @office.policy)
   claim reviews_at(@office.policy.pace, old @office.cases, @office.cases)
 
   // As many people apply as would have, whatever the manager has done.
@@ -160,6 +195,17 @@ pub fn Term.make(edit self, move: Move) {
         else => old @office.policy
       }
     }
+
+  // Adopting books just the steps that aren't past, and cancelling drops just the one.
+  claim @booked == match move {
+    :adopt(planned) if not old @is_over() => planned.filter(step => step.week >= @office.week)
+    :cancel(at) if not old @is_over() and 0 <= at < old @booked.size =>
+      (old @booked)[..at] + (old @booked)[at + 1..]
+    else => old @booked
+  }
+
+  // Neither does anything to the office yet.
+  claim if move is :adopt(_) | :cancel(_) { identical(@office, old @office) }
 
   if not @allows(move) { return }
   match move {
