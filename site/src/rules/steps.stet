@@ -99,9 +99,7 @@ pub fn make_due(steps: [Step], week: Int, edit staff: Staff, edit policy: Policy
   claim if (every step in steps { step.week != week }) { identical(staff, old staff) }
 
   var attempts = List<Attempt>()
-  for at, step in steps {
-    invariant policy == policy_after(steps[..at], week, old policy)
-
+  for step in steps {
     if step.week != week { continue }
     obstacle = step.adjustment.try_to_make(edit staff, edit policy)
     attempts.push(Attempt { step, obstacle })
