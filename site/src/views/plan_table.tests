@@ -150,3 +150,15 @@ test "the figures follow a change that another tab makes" {
   second.click("Adopt Newest")
   expect settled_rows(first) == ["Carry on {under_newest} – –", "Newest {under_newest} 0 0"]
 }
+
+test "a plan that's deleted before its figures come leaves the others' as they were" {
+  set_time_limit(240s)
+  tab = open_with_plans([("Newest", newest)])
+  before = settled_rows(tab)
+  write_plan(tab, "Brief", [])
+  tab.click("Draw Brief on the charts")
+  expect is_blank(tab)
+  tab.click("Delete Brief")
+  tab.click(css("dialog button", text: "Delete"))
+  expect rows(tab) == before and tab.count(css(".ahead")) == 0
+}
