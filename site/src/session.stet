@@ -7,6 +7,7 @@ import ./rules/comparison { run_out }
 import ./rules/outlook { Forecast }
 import ./rules/save { Save }
 import ./rules/scenario { Scenario }
+import ./rules/steps { Attempt }
 import ./rules/whereabouts
 import ./rules/term { Move, Term }
 import ./rules/trays { Trays }
@@ -107,13 +108,16 @@ fn run_until(week: Int) {
   earlier = @term.attempts.size
   @term.run_until(week)
   keep()
-  for attempt in @term.attempts[earlier..] {
-    obstacle = attempt.obstacle else continue
-    step = attempt.step
-    notice =
-      "“{step.adjustment.label()}” was skipped on {calendar.day(step.week)}: {obstacle.reason()}."
-    toasts.show(notice, kind: :warning, duration: time_to_read)
-  }
+  report_skips(@term.attempts[earlier..])
+}
+
+// There's just one notice, since a dozen would cover a phone's screen.
+fn report_skips(attempts: [Attempt]) {
+  skips = attempts.filter_map(attempt => (attempt.step, try attempt.obstacle))
+  (step, obstacle) = skips.first() else return
+  var notice = "“{step.adjustment.label()}” was skipped on {calendar.day(step.week)}: {obstacle.reason()}."
+  if skips.size > 1 { notice += " See Plans for {skips.size - 1} more." }
+  toasts.show(notice, kind: :warning, duration: time_to_read)
 }
 
 // Time stops while a case is being read.

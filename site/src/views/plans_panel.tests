@@ -107,6 +107,17 @@ test "a plan says which of its steps would be skipped, and a skipped step leaves
   expect tab.has_text(css(".toast"), "Appeals can't spare") and marks(tab) == 0
 }
 
+test "many steps that are skipped at once get one notice, and are all listed with their reasons" {
+  set_time_limit(120s)
+  tab = open_with_plans([("Again", List.filled(12, newest[0]))])
+  tab.click("Adopt Again")
+  run_months(tab, 1)
+  expect tab.count(css(".toast")) == 1
+  expect tab.has_text(css(".toast"), "that's already in force. See Plans for 10 more.")
+  expect tab.texts(css("[aria-label='Skipped steps'] small"))
+    == List.filled(11, "Was skipped: that's already in force")
+}
+
 test "every figure and button is on the screen at any width, however long a name is" {
   set_time_limit(240s)
   long = "W".repeat(80)
