@@ -15,7 +15,8 @@ It's a web page with no server, written in Stet. Stet's pages are experimental, 
 - Point at a chart to read another week, or tab to the charts and use the arrow keys.
 - Each dot is a person who's waiting. Pick one, or a name in the lists, to see their evidence over time.
 - The first list has the cases that are about to need everything again. **Move up** puts one first at every desk. If that saves it, it stays listed but is no longer counted.
-- The term is kept in your browser. You can undo this week's changes, or go back a month, which forgets the changes made since. The page asks first if going back, or starting again, would lose any.
+- **Write a plan** to try changes before you make them. Plans, under the charts, sets each beside carrying on, and says who'd pay.
+- The term and the plans are kept in your browser. You can undo this week's changes, or go back a month, which forgets the changes made since. The page asks first if going back, or starting again, would lose any.
 
 ## Plans
 
@@ -25,33 +26,32 @@ It's a web page with no server, written in Stet. Stet's pages are experimental, 
 - **Who pays.** Each person's wait at the term's end, decided or not, is set against theirs under "Carry on". They lose if it's at least four weeks longer. They gain if it's at least four weeks less, unless the plan leaves them wrongly refused. Whoever loses most is named, and on a tie that's the lowest case number.
 - **Adopting** books a copy of the plan's steps, in place of any that are still booked, and each can be cancelled. Adopting and cancelling are each one change, for Undo and for the question before changes are lost. Going back a month books again the steps made since, unless it forgets their adoption. A step that's made is marked on the charts, and the warnings and each case's forecast allow for those that are booked.
 
-Three rules must hold:
-
-- A plan that's adopted and left to run ends with exactly the figures that it showed.
-- Writing or comparing plans changes nothing in the real office, and a term with nothing booked runs as before.
-- A plan obeys every rule that the real office does.
-
 ## The rules, and what's proved
 
 | Rule | Proved | Only tested |
 |-|-|-|
 | A case is decided only while all its required evidence is current. | Every decision on a case falls in a week when each required piece was current. None is waived, and no decision is backdated. A piece is added only if it was asked for, is dated the week that it's added, and keeps that date. Every ready case is put in a tray, and each one that its desk has room for is decided that week. | That a piece comes only once its request has been sent and the post has taken its time. How much room a desk has, that a tray's order is the one that you chose, and no case is left with nothing on its way. |
-| Nobody is refused because the office let evidence expire. | Only a decision closes a case. Its outcome follows from the person's merits, and the pace or stage of appeal that it's reviewed at, and from nothing else. Every first review is at the pace that you last set, whether or not the case was moved up. Anyone who qualifies wins a final appeal. | That the page's buttons set the pace that they name. At one pace, everyone gets the same decisions in a clogged office as in one with no queues. |
+| Nobody is refused because the office let evidence expire. | Only a decision closes a case. Its outcome follows from the person's merits, and the pace or stage of appeal that it's reviewed at, and from nothing else. Every first review is at the pace that was last set, by you or by a booked step, whether or not the case was moved up. Anyone who qualifies wins a final appeal. | That the page's buttons set the pace that they name. At one pace, everyone gets the same decisions in a clogged office as in one with no queues. |
 | Waiting time runs from the first application, through every appeal. | Everyone who applies gets a case, whose clock starts in the week that they came. A wait is counted from then, to now or to the decision that stands. No passing week, appeal or move of yours drops a case or shifts its clock. An appeal that's due reopens its case that week, and how a refusal was reached has no bearing on whether one comes. | How many people appeal, and that no appeal comes early. That a reload or an undo brings back the same clocks. The waits that the page shows. |
 | Reported waits include cases still open. | Each week's count, total and longest wait take in every open case, and those decided in the past 13 weeks. The totals at the end do the same for the whole term. The average is the total over the count, and a past week's figures are never rewritten. | That the figures, charts and targets on the page show those numbers. |
+| A plan that's adopted and left to run ends with exactly the figures that it showed. | A plan's figures are read from a copy of the term that adopts it, by the same move as yours, and runs to the end. A term comes out the same however often it's stopped along the way. | That a reload or going back gives the same term. That the page shows those figures, and never old ones. |
+| Writing or comparing plans changes nothing in the real office, and a term with nothing booked runs as before. | Adopting and cancelling leave the office as it is. In a week with no step due, the steps change neither the staff nor the instructions. | That writing and comparing leave the page's term alone, and that a term ends with the figures that it had before there were plans. |
+| A plan obeys every rule that the real office does. | Its copy is a term like any other, so all that's proved above holds for it. It drops no case and shifts no clock, and its total wait counts those still waiting. | That a step does just what the same change by hand would. |
 
-Two more things are proved:
+Four more things are proved:
 
 - **Timed requests.** Each is planned to be due in the first week in which all the evidence could be current, allowing for the work that's ahead of it in its tray and for the post's usual time. When the office raises requests, it raises just those that are planned for that week. That it does so every week is only tested, and so is who counts as ahead. A closed case never has a request left in a tray. The plan is an expectation: the post can be late, and while a tray is growing, the other pieces come too early.
 - **A fair comparison.** The same people apply in the same weeks, with the same merits, whatever you do.
+- **Steps.** Adopting books just the steps that aren't past, and cancelling drops just the one. Each booked step is tried once, in the order listed, before its week's work. An instruction then ends up in force, and a step that's skipped changes nothing. Which staff moves are skipped, and foreseeing that, are only tested.
+- **Who pays.** The counts of those who lose and gain follow the rule above, so nobody who's left wrongly refused is counted as gaining. If anyone loses, someone is named with their two waits, and nobody loses more, or as much with a lower number.
 
-The proofs are about calls that return, so they don't rule out a panic or an endless loop. They also assume that the code that a claim calls returns, such as the random draws of who applies and appeals. A few things are checked at run time, and panic if they fail: that only a ready case is put up for decision, that only evidence that was asked for comes, that only an open case is asked for any, and that only a refusal is appealed.
+The proofs are about calls that return, so they don't rule out a panic or an endless loop. They also assume that the code that a claim calls returns, such as the random draws of who applies and appeals. A few things are checked at run time, and panic if they fail: that only a ready case is put up for decision, that only evidence that was asked for comes, that only an open case is asked for any, that only a refusal is appealed, and that two futures being compared have as many people.
 
 Everything else is only tested: the counts of repeats and overturned decisions, staffing, advice, saving, the forecasts, and what the page draws. audit.tests checks each week's work, post and appeals against a slow model, under all 32 sets of instructions and under random changes.
 
 ## How far to trust the list of warnings
 
-The list of cases about to need everything again, and the forecast on each case's page, come from running a copy of the office for 26 weeks with nothing changed. In that copy all evidence takes its usual time. It has the applications and appeals that will really come, but it can't know whose post will be late, so **a case that isn't listed may still lose everything**.
+The list of cases about to need everything again, and the forecast on each case's page, come from running a copy of the office for 26 weeks, with its booked steps and no other change. In that copy all evidence takes its usual time. It has the applications and appeals that will really come, but it can't know whose post will be late, so **a case that isn't listed may still lose everything**.
 
 Tests hold each figure here. They give each of the three offices its instructions on the first day, change nothing else, and check the list every 13 weeks against what then happens.
 
@@ -66,7 +66,7 @@ Tests hold each figure here. They give each of the three offices its instruction
 | Timed together | Nearest expiry | 896 of 917 (98%) | 896 of 941 (95%) | 26 of 26 |
 | Timed together | Newest case | 2,536 of 2,677 (95%) | 2,536 of 2,546 (100%) | 71 of 72 |
 
-The last column is for the first three cases on each list, moved up one at a time. Until a case is moved up, what it would keep is a rougher estimate, from the trays as they stand. So are the dashed bars on a case's chart, which show the office's plan.
+The last column is for the first three cases on each list, moved up one at a time. Until a case is moved up, what it would keep is a rougher estimate, from the trays as they stand. So are the dashed bars on a case's chart, which show when the office expects each piece. Those two allow for this week's booked steps, but not for later ones.
 
 A single day can be much worse. In the surge under "Newest case", the list has 4 of 17 after a quarter of requests all at once, and only 6 of its 21 picks come true on the first day of timed ones.
 
@@ -87,16 +87,21 @@ On the same days, at least nine in ten of those who are told that their evidence
 - "Left wrongly refused" includes people whose appeal hasn't arrived yet.
 - A desk keeps at least one trained person, and never does less than half a person's work. Its week's work is rounded down to whole tasks.
 - The console suggests a recruit only while at least 32 weeks are left.
+- A step that asks for what's already in force is skipped, as it changes nothing. So is adopting just what's already booked, which leaves nothing to undo.
+- No step can be dated 1 Jan 2029, as the term ends before that week is run. A step keeps its date if you go back or try again, even if that's in the middle of a month.
+- A saved plan lists its steps by date. Deleting one asks first, since Undo is only for the office.
+- Adopting and cancelling leave no mark on the charts, and nor does a step that's skipped.
+- The console's advice goes by the office as it stands, so it may suggest something that's booked.
 - All the numbers are invented, and say nothing about any real service.
 
 ## The code
 
-site/src/rules has the office, with no vars or views. Begin with case_file.stet, and then office.stet and term.stet. The claims below each of their types hold for every method, including one that's added later. site/src/session.stet has the page's state, and site/src/views draws it. A save holds only the office's name, the week and your changes, so changing the rules changes how a saved term replays.
+site/src/rules has the office, with no vars or views. Begin with case_file.stet, and then office.stet and term.stet. The claims below each of their types hold for every method, including one that's added later. steps.stet, comparison.stet and who_pays.stet have the rules for plans. site/src/session.stet has the term, site/src/planning.stet has the plans and compares them in a worker, and site/src/views draws both. A save holds only the office's name, the week and your changes, so changing the rules changes how a saved term replays. Adopting and cancelling are among those changes, and the steps that were made follow from them. A version from before plans can't read a save that has either.
 
-The page uses Stet's look, icons, data tables, dialogs, menus, tabs and tooltips. It leaves out:
+The page uses Stet's look, icons, data tables, dialogs, menus, tabs, toasts and tooltips, and extra/sortable for a plan's steps. It leaves out:
 
-- extra/sortable, since the staff at a desk are interchangeable and have no order, and a menu can say what a move costs.
+- extra/sortable for the staff, since those at a desk are interchangeable and have no order, and a menu can say what a move costs.
 - extra/undo, which keeps a copy of each step. Here the saved changes are replayed, so undo also works after a reload.
-- Toasts and shortcuts, since each change shows in place and there are few commands.
+- Shortcuts, since there are few commands.
 
 The charts are drawn by hand, as this copy of Stet has no part for them.
