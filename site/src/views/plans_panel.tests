@@ -171,3 +171,12 @@ test "a plan can be written, picked, adopted, cancelled and deleted by the keys 
   tab.press("enter")
   expect tab.count(css(".plan")) == 0 and tab.is_focused(css(".plans"))
 }
+
+test "clicking about at random, with plans written and steps booked, breaks nothing" {
+  set_time_limit(240s)
+  tab = open_with_plans([("Train", train), ("Newest", newest)])
+  tab.click("Adopt Train")
+  tab.click("Draw Newest on the charts")
+  tab.click("Edit Train")
+  expect tab.run_random_steps(120) succeeds
+}
