@@ -115,7 +115,8 @@ fn run_until(week: Int) {
 fn report_skips(attempts: [Attempt]) {
   skips = attempts.filter_map(attempt => (attempt.step, try attempt.obstacle))
   (step, obstacle) = skips.first() else return
-  var notice = "“{step.adjustment.label()}” was skipped on {calendar.day(step.week)}: {obstacle.reason()}."
+  var notice =
+    "“{step.adjustment.label()}” was skipped on {calendar.day(step.week)}: {obstacle.reason()}."
   if skips.size > 1 { notice += " See Plans for {skips.size - 1} more." }
   toasts.show(notice, kind: :warning, duration: time_to_read)
 }
