@@ -8,6 +8,10 @@ It's a web page with no server, written in Stet. Stet's pages are experimental, 
     stet prove          # proves the claims
     stet test           # runs the tests, some of them in Chromium
 
+## A question for the owner
+
+**Should a refusal get a second look once some of its evidence has expired?** The ticket offers one to anyone who was refused at their first review and hasn't appealed. But a look can award them, and SPEC.md says that a case is decided only while all its evidence is current. That rule is kept, so such a look can't be booked, and the page says what expired and when. This rules out most refusals: on the clearance drive's first day, 13 of the 66 in "All cases" that are otherwise eligible can have one. To reach the rest, a look would have to ask for fresh evidence, which takes the desks' time.
+
 ## Using it
 
 - **Run a month**, or press **Play**. There are three offices to take over, and three targets to meet by the end.
@@ -15,6 +19,7 @@ It's a web page with no server, written in Stet. Stet's pages are experimental, 
 - Point at a chart to read another week, or tab to the charts and use the arrow keys.
 - Each dot is a person who's waiting. Pick one, or a name in the lists, to see their evidence over time.
 - The first list has the cases that are about to need everything again. **Move up** puts one first at every desk. If that saves it, it stays listed but is no longer counted.
+- **Look again**, on the page of someone who was just refused, has you check the refusal yourself. "All cases" finds them.
 - **Write a plan** to try changes before you make them. Plans, under the charts, sets each beside carrying on, and says who'd pay.
 - The term and the plans are kept in your browser. You can undo this week's changes, or go back a month, which forgets the changes made since. The page asks first if going back, or starting again, would lose any.
 
@@ -25,6 +30,14 @@ It's a web page with no server, written in Stet. Stet's pages are experimental, 
 - **Comparing.** Each plan runs from today's office to the term's end, with the same applicants and post, in place of any booked steps. "Carry on" is today's office with its booked steps. Picking one draws its future on the charts. The figures are never shown out of date, and are hidden during Play.
 - **Who pays.** Each person's wait at the term's end, decided or not, is set against theirs under "Carry on". They lose if it's at least four weeks longer. They gain if it's at least four weeks less, unless the plan leaves them wrongly refused. Whoever loses most is named, and on a tie that's the lowest case number.
 - **Adopting** books a copy of the plan's steps, in place of any that are still booked, and each can be cancelled. Adopting and cancelling are each one change, for Undo and for the question before changes are lost. Going back a month books again the steps made since, unless it forgets their adoption. A step that's made is marked on the charts, and the warnings and each case's forecast allow for those that are booked.
+
+## Second looks
+
+- **Booking.** A look is for someone who was refused at their first review and hasn't appealed, while all their evidence is current. Up to three can be booked in a week, and a case only ever gets one. Booking one and taking it back are each one change, like "Move up". Where a refusal can't have one, its page says why. A look can't be a step in a plan.
+- **Making it.** It's made as the week is run, and takes no desk's time. It's a careful review, whatever the pace.
+- **If it finds for the person,** they're awarded that week, and their wait runs until then. That counts among decisions overturned, but not among appeals, and any appeal that they'd have sent never comes.
+- **Otherwise** the refusal stands with its old date, and they appeal, or don't, just as they would have.
+- The case's history records either result, and one notice says how the week's looks came out. The forecasts and the plans' figures allow for booked looks.
 
 ## The rules, and what's proved
 
@@ -91,7 +104,7 @@ On the same days, at least nine in ten of those who are told that their evidence
 - No step can be dated 1 Jan 2029, as the term ends before that week is run. A step keeps its date if you go back or try again, even if that's in the middle of a month.
 - A saved plan lists its steps by date. Deleting one asks first, since Undo is only for the office.
 - Adopting and cancelling leave no mark on the charts, and nor does a step that's skipped.
-- The console's advice goes by the office as it stands, so it may suggest something that's booked.
+- The console's advice goes by the office as it stands. If a booked step will make the change that it suggests, it gives the earliest such date, and keeps its button. A step that will be skipped doesn't count.
 - All the numbers are invented, and say nothing about any real service.
 
 ## The code
