@@ -18,6 +18,8 @@ pub type Case {
   // The week in which each appeal was lodged.
   pub readonly appeals: List<Int> = [],
   pub readonly is_moved_up: Bool = false,
+  // The week of its second look. One that lets the refusal stand isn't among the decisions.
+  pub readonly looked_again: Int? = none,
 }
   // Nothing that's required is ever waived.
   claim @needs.map(need => need.kind) == required(@applicant)
@@ -33,12 +35,23 @@ pub type Case {
   claim every decision in @decisions {
     decision.outcome == judge(@applicant.merits, decision.review)
   }
-  // Decisions and appeals take turns, so only a decision can close a case.
-  claim @appeals.size <= @decisions.size <= @appeals.size + 1
-  // The first is a first review, the second an appeal, and the third the final appeal.
+  // A second look goes by current evidence too, whichever way it comes out.
+  claim if @looked_again is some(week) {
+    every need in @needs { was_current(need, week) }
+  }
+  // Decisions and appeals take turns, so only a decision can close a case. An award on a second
+  // look is the one decision that needs no appeal before it.
+  claim if @decisions.get(1)?.review == some(Review.second_look) {
+    @decisions.size == 2 and @appeals.is_empty()
+  } else {
+    @appeals.size <= @decisions.size <= @appeals.size + 1
+  }
+  // The first is a first review, the second an appeal or an award on a second look, and the third
+  // the final appeal.
   claim every i, decision in @decisions {
     match decision.review {
       :first(_) => i == 0
+      :second_look => i == 1 and decision.outcome == :awarded and @looked_again == decision.week
       :appeal => i == 1
       :final_appeal => i == 2
     }
@@ -52,7 +65,7 @@ pub type Case {
   claim every method { carries_on(old self, self) }
 
 // Whether `after` is the same person's case as `before`, with the same first application, and with
-// every decision, appeal and delivery that it had.
+// every decision, appeal, second look and delivery that it had.
 pub spec fn carries_on(before: Case, after: Case) -> Bool {
   after.id == before.id
     and after.applicant == before.applicant
@@ -61,6 +74,7 @@ pub spec fn carries_on(before: Case, after: Case) -> Bool {
     and (every i, decision in before.decisions { after.decisions[i] == decision })
     and before.appeals.size <= after.appeals.size
     and (every i, week in before.appeals { after.appeals[i] == week })
+    and (before.looked_again is none or after.looked_again == before.looked_again)
     and before.needs.size == after.needs.size
     and (every i, need in before.needs { keeps_deliveries(need, after.needs[i]) })
 }
@@ -196,6 +210,33 @@ pub fn Case.appeal(edit self, week: Int) {
   claim @is_open() and @wait(week) == week - old @applied
 
   @appeals.push(week)
+}
+
+// Whether the person was refused at their first review, and hasn't appealed.
+pub fn Case.is_refused_without_appeal(self) -> Bool { @can_appeal() and @appeals.is_empty() }
+
+pub fn Case.is_awarded_on_second_look(self) -> Bool {
+  @decisions.last()?.review == some(Review.second_look)
+}
+
+// A look can award the case, so it needs current evidence as any other decision does.
+pub fn Case.can_look_again(self, week: Int) -> Bool {
+  @is_refused_without_appeal()
+    and @looked_again is none
+    and @needs.all(need => need.is_current(week))
+}
+
+// Returns whether it awards the case. If not, the refusal stands with its old date.
+pub fn Case.look_again(edit self, week: Int) -> Bool {
+  require @can_look_again(week)
+
+  @looked_again = week
+  outcome = judge(@applicant.merits, :second_look)
+  if outcome == :awarded {
+    @decisions.push(Decision { week, review: :second_look, outcome })
+  }
+
+  outcome == :awarded
 }
 
 pub fn Case.set_moved_up(edit self, is_moved_up: Bool) {

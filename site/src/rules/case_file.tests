@@ -1,4 +1,4 @@
-import ./samples { deliver, deliver_all, new_case }
+import ./samples { deliver, deliver_all, new_case, refused_case }
 
 test "a case can be decided up to the last week of its shortest-lived document" {
   var case = new_case()
@@ -42,4 +42,37 @@ test "the wait runs from the application through both appeals" {
   deliver(edit case, 0, 23)
   expect case.decide(24, :rushed)?.outcome == some(Outcome.awarded)
   expect case.wait(99) == 21
+}
+
+test "a second look awards whoever a careful review would, and their wait runs until then" {
+  var case = refused_case(5)
+  expect case.look_again(9)
+  expect case.standing_decision() == Decision { week: 9, review: :second_look, outcome: :awarded }
+  expect case.wait(99) == 8 and not case.can_appeal() and not case.can_look_again(10)
+}
+
+test "a second look that misses someone leaves their refusal and their appeal, and is their last" {
+  var case = refused_case(4)
+  expect not case.look_again(9)
+  expect case.decisions == refused_case(4).decisions and case.wait(99) == 5
+  expect case.can_appeal() and not case.can_look_again(10)
+}
+
+test "a second look needs all the evidence to be current" {
+  var case = refused_case(5)
+  expect case.can_look_again(14) and not case.can_look_again(15)
+}
+
+test "only a first refusal that hasn't been appealed can have a second look" {
+  var case = new_case(clarity: each(0, 99))
+  deliver_all(edit case, 5)
+  expect not case.can_look_again(6)
+  _ = case.decide(6, :rushed)
+  expect case.can_look_again(7) == (case.applicant.merits.clarity == 0)
+  while case.can_appeal() {
+    case.appeal(8)
+    expect not case.can_look_again(8)
+    _ = case.decide(8, :rushed)
+    expect not case.can_look_again(9)
+  }
 }

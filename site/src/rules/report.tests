@@ -1,4 +1,4 @@
-import ./samples { deliver, deliver_all, new_case }
+import ./samples { deliver, deliver_all, new_case, refused_case }
 
 fn decided(applied: Int, week: Int, clarity: u8 = 99) -> Case {
   var case = new_case(applied: applied, clarity: clarity)
@@ -53,6 +53,16 @@ test "a request that's still in the tray when its case is decided is never made,
   case.send_request(1, 8)
   _ = case.decide(9, :steady)
   expect repeats_in(case) == 1 and Report([case], 0, 13).repeats == 1
+}
+
+test "an award on a second look is a decision overturned, but not an appeal" {
+  var cases = [refused_case(10), refused_case(0)]
+  for edit case in cases { _ = case.look_again(9) }
+  both = Report(cases, 0, 13)
+  expect (both.overturned, both.appeals, both.wrongly_refused) == (1, 0, 1)
+
+  // The refusal that stood keeps its date, and so leaves the figures first.
+  expect waits(cases, 7, 20) == Waits { people: 1, open: 0, total: 8, longest: 8 }
 }
 
 expect Report([], 0, 13).waits.average() == 0.0

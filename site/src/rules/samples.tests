@@ -19,6 +19,14 @@ pub fn deliver_all(edit case: Case, week: Int) {
   for need in 0..case.needs.size { deliver(edit case, need, week) }
 }
 
+// It's refused in a rush in week 6. Its income statement, the first to go, expires in week 15.
+pub fn refused_case(clarity: Percent) -> Case {
+  var case = new_case(applied: 1, clarity: clarity)
+  deliver_all(edit case, 5)
+  expect case.decide(6, :rushed)?.outcome == some(:refused)
+  case
+}
+
 // The first weeks of these months in 2027.
 pub const january = handover
 pub const february = handover + 4

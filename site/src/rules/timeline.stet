@@ -86,11 +86,16 @@ pub fn history(case: Case) -> List<(Int, Text)> {
         decision.week,
         match decision.review {
           :first(pace) => "{outcome} after a {pace.name} review"
+          :second_look => "{outcome} on a second look"
           :appeal => "{outcome} on appeal"
           :final_appeal => "{outcome} on final appeal"
         },
       )
     )
+    if index == 0 and case.looked_again is some(week) and not case.is_awarded_on_second_look() {
+      events.push((week, "The refusal stood after a second look"))
+    }
+
     if case.appeals.get(index) is some(week) { events.push((week, "Appealed")) }
   }
 

@@ -1,6 +1,6 @@
 import ./calendar { handover }
 import ./policy { Policy }
-import ./samples { deliver, deliver_all, new_case }
+import ./samples { deliver, deliver_all, new_case, refused_case }
 import ./staff { Headcount, Staff }
 
 const now = handover
@@ -46,6 +46,21 @@ test "a closed case is shown as it was when it was decided" {
     (1, "Applied"),
     (6, "Refused after a brisk review"),
     (10, "Appealed"),
+    (11, "Awarded on appeal"),
+  ]
+}
+
+test "the history has a second look in its place, whichever way it came out" {
+  var awarded = refused_case(10), upheld = refused_case(4)
+  expect awarded.look_again(8) and not upheld.look_again(8)
+  upheld.appeal(9)
+  _ = upheld.decide(11, :rushed)
+  expect history(awarded)[1..]
+    == [(6, "Refused after a rushed review"), (8, "Awarded on a second look")]
+  expect history(upheld)[1..] == [
+    (6, "Refused after a rushed review"),
+    (8, "The refusal stood after a second look"),
+    (9, "Appealed"),
     (11, "Awarded on appeal"),
   ]
 }

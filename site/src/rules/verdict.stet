@@ -14,8 +14,9 @@ pub table Pace | label: Str | decisions_a_week: Int | misses: Int {
   rushed       | "Rushed"   | 7                     | 48
 }
 
-// The manager sets the pace of first decisions. Appeals always take the time that they need.
-pub type Review = first(Pace) | appeal | final_appeal
+// The manager sets the pace of first decisions. Appeals always take the time that they need, and
+// a second look is always careful.
+pub type Review = first(Pace) | second_look | appeal | final_appeal
 
 pub type Outcome = awarded | refused
 
@@ -24,6 +25,7 @@ const appeal_misses = 4
 fn Review.misses(self) -> Int {
   match self {
     :first(pace) => pace.misses
+    :second_look => Pace.careful.misses
     :appeal => appeal_misses
     :final_appeal => 0
   }
