@@ -1,6 +1,6 @@
 // Audits an office week by week, the slow way. It reads only the cases' records, and uses none of
 // the office's own code for trays, expiry or the post.
-import ./case_file { Case }
+import ./case_file { Case, Decision }
 import ./evidence { Need }
 import ./office { Office }
 import ./policy { Order, Policy, Timing }
@@ -104,7 +104,16 @@ fn audit_case(world: World, office: Office, due: [(Int, Int?)], before: Case, af
     audit_need(world, before.id, week, is_sent, is_decided, need, after.needs[index])
   }
 
-  if is_decided {
+  // A careful review misses five in a hundred of those who qualify.
+  has_look = office.booked_looks.any(id => id == before.id)
+  merits = before.applicant.merits
+  is_overturned = has_look and merits.is_eligible and merits.clarity >= 5
+  expect after.looked_again == if has_look { some(week) } else { before.looked_again }
+
+  if is_overturned {
+    expect after.decisions
+      == before.decisions + [Decision { week, review: :second_look, outcome: :awarded }]
+  } else if is_decided {
     made = after.decisions[before.decisions.size]
     expect made.week == week and not is_open(after) and not after.is_moved_up
     if before.decisions.is_empty() { expect made.review == :first(office.policy.pace) }
@@ -112,7 +121,8 @@ fn audit_case(world: World, office: Office, due: [(Int, Int?)], before: Case, af
     expect after.decisions == before.decisions and after.is_moved_up == before.is_moved_up
   }
 
-  is_appealed = world.weeks_until_appeal(before) is some(weeks)
+  is_appealed = not is_overturned
+    and world.weeks_until_appeal(before) is some(weeks)
     and before.decisions[before.decisions.size - 1].week + weeks == week + 1
   expect after.appeals == if is_appealed { before.appeals + [week + 1] } else { before.appeals }
 }
@@ -122,6 +132,7 @@ fn pass_audited_week(edit office: Office, world: World) {
   due = jobs_due(before)
   office.pass_week(demand)
   now = before.week + 1
+  expect office.booked_looks.is_empty()
   for case in before.cases { audit_case(world, before, due, case, office.cases[case.id]) }
   expect office.cases[before.cases.size..].map(case => case.applied)
     == List.filled(world.arrivals(now, demand), now)
@@ -148,7 +159,39 @@ test "every set of instructions is carried out, and no case, letter or appeal go
   expect office.cases.any(case => not case.appeals.is_empty())
 }
 
-type Change = instruct(Policy) | transfer(Desk, Desk) | recruit(Desk) | move_up(u8, Bool)
+// Asks for a look at every nth case, and checks that just the first three that may have one do.
+fn book_looks(edit office: Office, nth: Int) {
+  var expected = List<Size>()
+  for id in 0..office.cases.size by nth {
+    case = office.cases[id]
+    is_refused = case.decisions.map(decision => decision.outcome) == [:refused]
+    is_untried = case.appeals.is_empty() and case.looked_again is none
+    if is_refused and is_untried and is_complete(case, office.week) and expected.size < 3 {
+      expected.push(id)
+    }
+
+    office.set_look_booked(id, true)
+  }
+
+  expect office.booked_looks == expected
+}
+
+test "with looks every week, each is careful, takes no desk's time, and stops no other appeal" {
+  set_time_limit(120s)
+  world = World { seed: 5 }
+  policy = Policy { timing: each(Timing.all), order: :nearest_expiry, pace: each(Pace.all) }
+  var office = Office(world, Staff(headcount), policy)
+  for week in 0..78 {
+    book_looks(edit office, 1 + week % 3)
+    pass_audited_week(edit office, world)
+  }
+
+  looked_at = office.cases.filter(case => case.looked_again is not none)
+  expect looked_at.any(case => not case.appeals.is_empty())
+  expect looked_at.any(case => case.is_awarded_on_second_look()) == (policy.pace != :careful)
+}
+
+type Change = instruct(Policy) | transfer(Desk, Desk) | recruit(Desk) | move_up(u8, Bool) | look(u8)
 type Changes = List<Change> where it.size <= 12
 
 test "the audit passes whatever the manager changes along the way" (seed: Int, changes: Changes) {
@@ -161,6 +204,7 @@ test "the audit passes whatever the manager changes along the way" (seed: Int, c
       :instruct(policy) => office.policy = policy
       :transfer(from, to) => office.staff.move(from, to)
       :recruit(desk) => office.staff.recruit(desk)
+      :look(n) => book_looks(edit office, 1 + Int(n) % 3)
 
       // It takes every third case, so that some of them are sure to be open.
       :move_up(first, is_moved_up) => for id in Int(first) % 3..office.cases.size by 3 {

@@ -8,6 +8,8 @@ import ./trays { Task, Trays }
 import ./verdict { Pace, Review, judge }
 import ./world { World }
 
+pub const looks_a_week = 3
+
 type Contents = evidence(need: Size) | appeal
 
 // Something that's on its way to the office. Nobody in the office knows when it'll come.
@@ -21,6 +23,8 @@ pub type Office {
   // Every case that there has ever been. A case's id is its position here.
   pub readonly cases: List<Case> = [],
   pub readonly world: World,
+  // The cases that get a second look as this week is worked.
+  pub readonly booked_looks: List<Size> = [],
   post: List<Letter> = [],
   // In a rehearsal, all evidence takes its usual time to come.
   is_rehearsal: Bool = false,
@@ -65,6 +69,24 @@ pub fn Office.set_moved_up(edit self, id: Int, is_moved_up: Bool) {
   if 0 <= id < @cases.size { @cases[id].set_moved_up(is_moved_up) }
 }
 
+pub fn Office.can_book_look(self, id: Int) -> Bool {
+  @cases.get(id) is some(case)
+    and case.can_look_again(@week)
+    and not @is_look_booked(id)
+    and @booked_looks.size < looks_a_week
+}
+
+pub fn Office.is_look_booked(self, id: Int) -> Bool { @booked_looks.any(booked => booked == id) }
+
+// Nothing happens if the look can't be booked.
+pub fn Office.set_look_booked(edit self, id: Int, is_booked: Bool) {
+  if not is_booked {
+    @booked_looks.retain(booked => booked != id)
+  } else if @can_book_look(id) {
+    @booked_looks.push(id)
+  }
+}
+
 // Works this week, and opens the next. `demand` is how many people apply in a usual week.
 pub fn Office.pass_week(edit self, demand: Int) {
   claim @week == old @week + 1
@@ -103,6 +125,7 @@ pub fn Office.pass_week(edit self, demand: Int) {
   }
 
   @work()
+  @make_looks()
   spec worked = @cases
   @week += 1
   @staff.pass_week()
@@ -248,6 +271,15 @@ fn Office.decide(edit self, id: Size) {
   _ = @cases[id].decide(@week, @policy.pace) else panic("only a ready case is put up for decision")
   if @world.weeks_until_appeal(@cases[id]) is some(weeks) {
     @post.push(Letter { due: @week + weeks, case: id, contents: :appeal })
+  }
+}
+
+// The manager makes these, so they take no desk's time.
+fn Office.make_looks(edit self) {
+  for id in replace(edit @booked_looks, []) {
+    if @cases[id].look_again(@week) {
+      @post.retain(letter => letter.case != id or letter.contents != :appeal)
+    }
   }
 }
 

@@ -1,7 +1,7 @@
 import ./calendar { handover }
 import ./office { Office }
 import ./policy { Order, Policy }
-import ./samples { deliver, deliver_all, march, new_case, train }
+import ./samples { deliver, deliver_all, march, new_case, train, with_looks }
 import ./scenario { Scenario }
 import ./staff { Headcount, Staff }
 import ./world { World }
@@ -135,6 +135,14 @@ test "a step that's booked for a later month changes the forecast from that week
   changed = dates.filter(((was, now_due)) => was != now_due)
   expect changed.size > 100
   expect changed.all(((was, now_due)) => min(was else march, now_due else march) >= march)
+}
+
+test "the forecast allows for booked looks, whose appeals no longer hold others up" {
+  term = with_looks([883, 989, 1018], week: handover + 1)
+  (before, after) = (Forecast(with_looks([], week: handover + 1)), Forecast(term))
+  expect before.later[883].appeals.size == 1 and after.later[883].appeals.is_empty()
+  behind = term.office.cases[364]
+  expect [before, after].map(forecast => forecast.outlook(behind).decision_week) == [95, 94]
 }
 
 // An office some weeks after it was given these instructions, on the first day.

@@ -2,6 +2,7 @@
 import ./calendar { handover }
 import ./case_file { Applicant, Case }
 import ./steps { Step }
+import ./term { Term }
 import ./verdict { Merits, Percent }
 
 // Its needs are income, residence, doctor and assessment, in that order.
@@ -50,3 +51,12 @@ pub const overreach: List<Step> = [
   Step { week: february, adjustment: :recruit(:decisions) },
   Step { week: march, adjustment: :recruit(:requests) },
 ]
+
+// The clearance drive in that week, with a second look booked for each of these cases.
+pub fn with_looks(ids: [Int], week: Int = january) -> Term {
+  var played = Term(:clearance_drive)
+  played.run_until(week)
+  for id in ids { played.make(:set_look_booked(id, true)) }
+  expect played.log.size == ids.size
+  played
+}

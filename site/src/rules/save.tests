@@ -1,6 +1,6 @@
 import ./calendar { next_month }
-import ./report { Waits }
-import ./samples { april, february, march, newest, train }
+import ./report { Report, Waits }
+import ./samples { april, february, march, newest, train, with_looks }
 
 // A month of work, with a move of every kind on its first day and one more on its last.
 fn busy_month() -> (Term, Term) {
@@ -67,4 +67,37 @@ test "a save from before there were plans loads, and ends as it did then" {
   totals = played.totals()
   expect totals.waits == Waits { people: 1752, open: 324, total: 28940, longest: 121 }
   expect (totals.repeats, totals.overturned, totals.wrongly_refused) == (637, 205, 89)
+}
+
+test "a save gives back the looks that were made, taken back and still booked" {
+  var played = with_looks([873, 876, 883])
+  played.make(:set_look_booked(873, false))
+  played.run_until(handover + 1)
+  played.make(:set_look_booked(1018, true))
+  expect played.office.booked_looks == [1018]
+  expect json.decode<Save>(json.encode(Save.of(played))).restore() == played
+}
+
+// The text and the figures both come from the last version that had no second looks.
+test "a save from before there were second looks loads, and ends as it did then" {
+  text = """
+    \{"scenario":"clearance_drive","week":83,"log":[
+      \{"week":78,"move":\{"adopt":[
+        \{"week":82,"adjustment":\{"set_pace":"steady"}},
+        \{"week":86,"adjustment":\{"recruit":"appeals"}},
+        \{"week":91,"adjustment":\{"set_timing":"together"}}]}},
+      \{"week":78,"move":\{"set_moved_up":[941,true]}},
+      \{"week":83,"move":\{"cancel":0}}]}
+    """
+  var played = json.decode<Save>(text).restore()
+  expect played.week() == 83 and played.log.size == 3 and played.booked.size == 1
+  played.run_until(last_week)
+  expect played.totals() == Report {
+    waits: Waits { people: 1930, open: 947, total: 69868, longest: 131 },
+    requests: 11543,
+    repeats: 5654,
+    appeals: 153,
+    overturned: 190,
+    wrongly_refused: 30,
+  }
 }

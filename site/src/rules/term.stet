@@ -21,6 +21,7 @@ pub type Move =
   | set_moved_up(case: Int, is_moved_up: Bool)
   | adopt(List<Step>)
   | cancel(position: Int)
+  | set_look_booked(case: Int, is_booked: Bool)
 
 fn Move.adjustment(self) -> Adjustment? {
   match self {
@@ -29,7 +30,7 @@ fn Move.adjustment(self) -> Adjustment? {
     :set_pace(pace) => :set_pace(pace)
     :transfer(from, to) => :transfer(from, to)
     :recruit(desk) => :recruit(desk)
-    :set_moved_up(_, _) | :adopt(_) | :cancel(_) => none
+    :set_moved_up(_, _) | :adopt(_) | :cancel(_) | :set_look_booked(_, _) => none
   }
 }
 
@@ -90,7 +91,7 @@ pub fn Term.totals(self) -> Report {
   Report(@office.cases, handover, @week())
 }
 
-// The weeks in which the office was changed, by hand or by a step. A booking changes nothing yet.
+// The weeks in which the office was changed, by hand or by a step. Adopting changes nothing yet.
 pub fn Term.weeks_changed(self) -> Set<Int> {
   by_hand = @log.filter(entry => entry.move is not (:adopt(_) | :cancel(_)))
   made = @attempts.filter(attempt => attempt.obstacle is none)
@@ -210,6 +211,7 @@ pub fn Term.make(edit self, move: Move) {
   if not @allows(move) { return }
   match move {
     :set_moved_up(case, is_moved_up) => @office.set_moved_up(case, is_moved_up)
+    :set_look_booked(case, is_booked) => @office.set_look_booked(case, is_booked)
     :adopt(planned) => @booked = still_ahead(planned, @office.week)
     :cancel(position) => _ = @booked.remove(position)
     else => if move.adjustment() is some(adjustment) {
@@ -225,6 +227,11 @@ pub fn Term.allows(self, move: Move) -> Bool {
   match move {
     :set_moved_up(id, is_moved_up) =>
       @office.cases.get(id) is some(case) and case.is_open() and case.is_moved_up != is_moved_up
+    :set_look_booked(id, is_booked) => if is_booked {
+      @office.can_book_look(id)
+    } else {
+      @office.is_look_booked(id)
+    }
     :adopt(planned) => still_ahead(planned, @week()) != @booked
     :cancel(position) => 0 <= position < @booked.size
     else => move.adjustment() is some(adjustment)

@@ -1,0 +1,70 @@
+import ./calendar
+import ./comparison { Comparison, run_out }
+import ./samples { february, january, march, newest, with_looks }
+import ./term { Term }
+import ./timeline { history }
+
+fn at_week(take term: Term, week: Int) -> Term {
+  term.run_until(week)
+  term
+}
+
+test "a look awards Luis Ito as the week is run, and his appeal never comes" {
+  (booked, alone) = (with_looks([883]), with_looks([]))
+  expect booked.office.cases == alone.office.cases
+  (looked, unlooked) = (at_week(booked, march), at_week(alone, march))
+  expect history(looked.office.cases[883])[1..]
+    == [(january - 1, "Refused after a rushed review"), (january, "Awarded on a second look")]
+  expect unlooked.office.cases[883].appeals == [february + 1]
+  expect [looked, unlooked].map(term => term.reading(january + 1).overturned) == [29, 28]
+}
+
+test "a look that doesn't find for Callum Eze changes no figure, and he appeals as he would have" {
+  expect at_week(with_looks([876]), january + 1).office.cases[876].wait(january + 1) == 19
+  ended = run_out(with_looks([876]))
+  expect ended.readings == run_out(with_looks([])).readings
+  expect ended.office.cases[876].appeals[0] == february
+}
+
+test "three looks fill a week, and a case only ever gets one" {
+  var term = with_looks([873, 883, 894])
+  expect not term.allows(:set_look_booked(1018, true))
+  term.make(:set_look_booked(883, false))
+  expect term.allows(:set_look_booked(1018, true))
+  term.make(:set_look_booked(883, true))
+  term.run_until(january + 1)
+  (now, otherwise) = (term.reading(january + 1), run_out(with_looks([])).reading(january + 1))
+  expect (now.overturned, now.waits.open, otherwise.waits.open) == (30, 335, 336)
+  expect now.appeals == otherwise.appeals - 1
+  expect term.allows(:set_look_booked(1018, true)) and not term.allows(:set_look_booked(894, true))
+}
+
+// Luis Quill qualifies, but his proof of residence expires in this very week.
+test "no look is booked twice, or after an appeal, an award or an expiry, or for nobody" {
+  var term = with_looks([883])
+  for id in [883, 571, 941, 864, 878, -1, 99_999] { term.make(:set_look_booked(id, true)) }
+  for id in [876, -1] { term.make(:set_look_booked(id, false)) }
+  expect term == with_looks([883])
+}
+
+test "the plans' figures allow for booked looks, and the term ends as they said" {
+  set_time_limit(120s)
+  booked = with_looks([1008, 1010, 1133], week: march)
+  before = Comparison(with_looks([], week: march), []).carry_on.totals
+  compared = Comparison(booked, [newest])
+  after = compared.carry_on.totals
+  expect [before, after].map(totals => (totals.wrongly_refused, totals.overturned))
+    == [(152, 259), (150, 261)]
+
+  // This plan's one step is past, so it has only the looks to go by.
+  expect compared.trials[0].future == compared.carry_on
+  ended = run_out(booked)
+  expect ended.totals() == after
+  expect history(ended.office.cases[1133])[2..]
+      .map(((week, event)) => "{calendar.day(week)} {event}")
+    == [
+      "1 Mar 2027 The refusal stood after a second look",
+      "22 Mar 2027 Appealed",
+      "30 Aug 2027 Awarded on appeal",
+    ]
+}
