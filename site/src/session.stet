@@ -7,6 +7,7 @@ import ./rules/comparison { run_out }
 import ./rules/outlook { Forecast }
 import ./rules/save { Save }
 import ./rules/scenario { Scenario }
+import ./rules/second_look
 import ./rules/steps { Attempt }
 import ./rules/whereabouts
 import ./rules/term { Move, Term }
@@ -106,9 +107,17 @@ pub fn run_week() { run_until(@week + 1) }
 
 fn run_until(week: Int) {
   earlier = @term.attempts.size
+  (looked_at, first_week) = (copy @term.office.booked_looks, @week)
   @term.run_until(week)
   keep()
+  report_looks(looked_at, first_week)
   report_skips(@term.attempts[earlier..])
+}
+
+fn report_looks(ids: [Size], week: Int) {
+  if ids.is_empty() { return }
+  cases = ids.map(id => @term.office.cases[id])
+  toasts.show(second_look.notice(cases, week), duration: time_to_read)
 }
 
 // There's just one notice, since a dozen would cover a phone's screen.

@@ -41,7 +41,7 @@ pub type Case {
   }
   // Decisions and appeals take turns, so only a decision can close a case. An award on a second
   // look is the one decision that needs no appeal before it.
-  claim if @decisions.get(1)?.review == some(Review.second_look) {
+  claim if @decisions.get(1)?.review is some(:second_look) {
     @decisions.size == 2 and @appeals.is_empty()
   } else {
     @appeals.size <= @decisions.size <= @appeals.size + 1
@@ -216,7 +216,8 @@ pub fn Case.appeal(edit self, week: Int) {
 pub fn Case.is_refused_without_appeal(self) -> Bool { @can_appeal() and @appeals.is_empty() }
 
 pub fn Case.is_awarded_on_second_look(self) -> Bool {
-  @decisions.last()?.review == some(Review.second_look)
+  // Keep `is` here. In a page, Stet 56 takes any review to be `== some(Review.second_look)`.
+  @decisions.last()?.review is some(:second_look)
 }
 
 // A look can award the case, so it needs current evidence as any other decision does.

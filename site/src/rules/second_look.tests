@@ -1,7 +1,6 @@
-import ./calendar
+import ./calendar { last_week }
 import ./comparison { Comparison, run_out }
 import ./samples { february, january, march, newest, with_looks }
-import ./term { Term }
 import ./timeline { history }
 
 fn at_week(take term: Term, week: Int) -> Term {
@@ -67,4 +66,35 @@ test "the plans' figures allow for booked looks, and the term ends as they said"
       "22 Mar 2027 Appealed",
       "30 Aug 2027 Awarded on appeal",
     ]
+}
+
+test "every refusal that can't have a look has a reason, and no other case does" {
+  set_time_limit(120s)
+  var term = with_looks([873, 883, 894][..each(1, 3)].map(id => id))
+  for week in [january, january + 1, march, last_week] {
+    term.run_until(week)
+    for id, case in term.office.cases {
+      is_refused = case.standing_decision()?.outcome == some(:refused)
+      can_press = [true, false].any(is_booked => term.allows(:set_look_booked(id, is_booked)))
+      expect (hindrance(term, id) is not none) == (is_refused and not can_press)
+    }
+  }
+
+  expect term.office.cases.any(case => hindrance(term, case.id) == some(:term_is_over))
+}
+
+// Kofi Vance has lost three pieces, and waiting for a free week wouldn't help him.
+test "an expiry is the reason even in a full week, and the first piece to go is named" {
+  expect hindrance(with_looks([873, 883, 894]), 807)?.reason()
+    == "the proof of residence expired on 7 Dec 2026, and a case is decided only while all its evidence is current"
+}
+
+fn notice_for(ids: [Int]) -> Text {
+  cases = at_week(with_looks(ids), january + 1).office.cases
+  notice(ids.map(id => cases[id]), january)
+}
+
+test notice_for {
+  [883]      => "Second looks on 4 Jan 2027: 1 of 1 awarded (Luis Ito)."
+  [876, 894] => "Second looks on 4 Jan 2027: 0 of 2 awarded. The refusal stood for Callum Eze, Amir Lund."
 }

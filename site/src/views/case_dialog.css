@@ -9,7 +9,7 @@ h2 small { margin-left: 0.3rem; color: var(--muted-foreground); font: 400 0.85re
 .facts dt { color: var(--muted-foreground); font-size: 0.78rem; }
 .facts dd { margin: 0; font: 700 1.2rem var(--font-heading); }
 
-.forecast { margin: 0.8rem 0 0; padding: 0.5rem 0.75rem; border-radius: 6px; background: var(--muted); color: var(--foreground); font-size: 0.9rem; }
+.forecast, #second-look { margin: 0.8rem 0 0; padding: 0.5rem 0.75rem; border-radius: 6px; background: var(--muted); color: var(--foreground); font-size: 0.9rem; }
 .forecast.losing { background: color-mix(in srgb, var(--expired) 13%, transparent); }
 
 .history { margin: 0.8rem 0 0; padding: 0; list-style: none; font-size: 0.86rem; }

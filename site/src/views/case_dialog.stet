@@ -5,12 +5,15 @@ import ../rules/calendar { day }
 import ../rules/case_file { Case }
 import ../rules/outlook { Outlook, forecast_weeks }
 import ../rules/report { repeats_in }
+import ../rules/second_look { hindrance }
+import ../rules/term { Move }
 import ../rules/timeline { history }
 import ../session
 import ./evidence_chart { EvidenceChart }
 
 pub view CaseDialog(case: Case) {
   live ahead = if case.is_open() { some(session.forecast.outlook(case)) } else { none }
+  live is_look_booked = session.term.office.is_look_booked(case.id)
 
   <dialog.Dialog class="case" aria-label="Case {case.id}" on.close={session.close_case()}>
     <header>
@@ -50,9 +53,19 @@ pub view CaseDialog(case: Case) {
         <li><time>{day(week)}</time>" {event}"</li>
       }
     </ol>
+    if hindrance(session.term, case.id) is some(found) {
+      <p id="second-look">"You can't look again at this refusal: {found.reason()}."</p>
+    } else if case.is_refused_without_appeal() {
+      <p id="second-look">
+        if @is_look_booked { "A second look is booked." } else { "You can book a second look." }
+        " It's a careful review, made as the week is run, and takes no desk's time."
+      </p>
+    }
     <footer>
       if case.is_open() {
         <MoveUp id={case.id} is_moved_up={case.is_moved_up} label="Move up this case"/>
+      } else if case.is_refused_without_appeal() {
+        <LookAgain id={case.id} is_booked={@is_look_booked}/>
       }
       <button disabled={session.term.is_over()} on.click={session.run_week()}>
         <Icon name={icons.step_forward}/>"Run a week"
@@ -80,6 +93,19 @@ fn forecast(expected: Outlook) -> Text {
   }
 
   "If nothing changes, {amount} on file will expire before the decision: {names}."
+}
+
+view LookAgain(id: Int, is_booked: Bool) {
+  live move = Move.set_look_booked(id, not is_booked)
+
+  <button
+    aria-pressed={is_booked}
+    aria-describedby="second-look"
+    disabled={not session.term.allows(@move)}
+    on.click={session.make(@move)}
+  >
+    <Icon name={if is_booked { icons.check } else { icons.file_search }}/>"Look again"
+  </button>
 }
 
 // A case that's moved up goes to the top of every tray until it's next decided.

@@ -1,4 +1,6 @@
 import test_tabs { BrowserTab, css, open_tab, wait }
+import ../rules/samples { march, with_looks }
+import ./reading { expected_figures, figures, open_term, run_months, term_after }
 
 with test_tabs
 
@@ -58,4 +60,144 @@ test "opening a case stops the clock" {
   wait(5s)
   tab.click("Close")
   expect tab.is_visible("104 weeks left") and tab.is_visible("Play")
+}
+
+// Closes any case that's open, and finds this one in "All cases".
+fn open_case(tab: BrowserTab, id: Int, name: Str) {
+  if tab.count(css("dialog")) > 0 { tab.click("Close") }
+  tab.click("All cases")
+  tab.type(css("input[type=search]"), name)
+  wait(1s)
+  tab.click("Open case {id}, {name}")
+}
+
+fn book_look(tab: BrowserTab, id: Int, name: Str) {
+  open_case(tab, id, name)
+  tab.click("Look again")
+}
+
+fn is_look_booked(tab: BrowserTab) -> Bool { tab.attribute("Look again", "aria-pressed") == "true" }
+
+fn outcome(tab: BrowserTab) -> Text { tab.texts(css(".facts dd"))[2] }
+
+fn after_applying(tab: BrowserTab) -> List<Text> { tab.texts(css(".history li:not(:first-child)")) }
+
+fn says(tab: BrowserTab, words: Str) -> Bool { tab.has_text(css("#second-look"), words) }
+
+test "a look awards Luis Ito once the week is run, and he never appeals" {
+  set_time_limit(120s)
+  tab = open_term(with_looks([]))
+  book_look(tab, 883, "Luis Ito")
+  expect is_look_booked(tab) and says(tab, "A second look is booked.") and outcome(tab) == "Refused"
+  tab.click("Run a week")
+  history: List<Text> = [
+    "28 Dec 2026 Refused after a rushed review",
+    "4 Jan 2027 Awarded on a second look",
+  ]
+  expect after_applying(tab) == history and outcome(tab) == "Awarded" and figures(tab)[4] == "29"
+  expect tab.count("Look again") == 0 and tab.count(css("#second-look")) == 0
+  tab.click("Close")
+  run_months(tab, 2)
+  open_case(tab, 883, "Luis Ito")
+  expect tab.is_visible("March 2027")
+    and after_applying(tab) == history
+    and outcome(tab) == "Awarded"
+}
+
+test "a look leaves Callum Eze's refusal, wait and appeal as they were" {
+  set_time_limit(120s)
+  tab = open_term(with_looks([]))
+  book_look(tab, 876, "Callum Eze")
+  tab.click("Run a week")
+  expect tab.texts(css(".facts dd"))[0] == "19 weeks" and outcome(tab) == "Refused"
+  expect figures(tab) == expected_figures(term_after(1, scenario: :clearance_drive))
+  for _ in 0..3 { tab.click("Run a week") }
+  expect after_applying(tab) == [
+    "28 Dec 2026 Refused after a rushed review",
+    "4 Jan 2027 The refusal stood after a second look",
+    "1 Feb 2027 Appealed",
+  ]
+}
+
+test "a fourth look has to wait a week, and one notice says how the three came out" {
+  set_time_limit(120s)
+  tab = open_term(with_looks([]))
+  book_look(tab, 873, "Hugo Lund")
+  book_look(tab, 883, "Luis Ito")
+  book_look(tab, 894, "Amir Lund")
+  expect tab.is_enabled("Look again")
+  open_case(tab, 1018, "Edith Petrov")
+  expect tab.is_disabled("Look again") and says(tab, "3 looks are booked this week")
+  tab.click("Run a week")
+  expect tab.count(css(".toast")) == 1
+    and tab.has_text(
+      css(".toast"),
+      "Second looks on 4 Jan 2027: 2 of 3 awarded (Hugo Lund, Luis Ito). The refusal stood for Amir Lund.",
+    )
+  expect figures(tab)[2] == "335" and figures(tab)[4] == "30"
+  expect tab.is_enabled("Look again") and says(tab, "You can book a second look.")
+  open_case(tab, 894, "Amir Lund")
+  expect tab.is_disabled("Look again") and says(tab, "a case only ever gets one")
+  tab.click("Run a week")
+  expect tab.count(css(".toast")) == 1
+}
+
+test "a refusal on appeal, or with expired evidence, says why it can't have a look" {
+  set_time_limit(120s)
+  tab = open_term(with_looks([]))
+  open_case(tab, 571, "Yusuf Quill")
+  expect tab.count("Look again") == 0 and says(tab, "it was made on appeal")
+  open_case(tab, 878, "Luis Quill")
+  expect tab.is_disabled("Look again") and says(tab, "the proof of residence expired on 4 Jan 2027")
+  for (id, name) in [(941, "Callum Finch"), (864, "Luis Yilmaz")] {
+    open_case(tab, id, name)
+    expect tab.count("Look again") == 0 and tab.count(css("#second-look")) == 0
+  }
+}
+
+fn carry_on(tab: BrowserTab) -> (Text, Text) {
+  wait(1s)
+  cells = tab.texts(css(".compared td"))
+  (cells[3], cells[7])
+}
+
+test "booked looks count in the plans' figures at once, and in the target once they're made" {
+  set_time_limit(120s)
+  tab = open_term(with_looks([], week: march))
+  tab.click("Plans")
+  expect carry_on(tab) == ("152 (not met)", "259")
+  book_look(tab, 1008, "Priya Finch")
+  book_look(tab, 1010, "Imani Petrov")
+  book_look(tab, 1133, "Sanjay Mensah")
+  expect carry_on(tab) == ("150 (not met)", "261")
+  expect tab.texts(css(".carry-on .about")) == [
+    "Today's office, with no steps booked. This and every plan allow for this week's 3 second looks.",
+  ]
+  tab.click("Run a week")
+  expect tab.texts(css(".targets b"))[2] == "28" and outcome(tab) == "Refused"
+  expect with_looks([], week: march + 1).totals().wrongly_refused == 30
+}
+
+test "each press is one change, and a look outlasts a reload and going back a month" {
+  set_time_limit(120s)
+  tab = open_term(with_looks([]))
+  book_look(tab, 883, "Luis Ito")
+  expect tab.is_focused("Look again")
+  tab.press("space")
+  expect not is_look_booked(tab)
+  tab.click("Close")
+  tab.click("Undo")
+  tab.reload()
+  open_case(tab, 883, "Luis Ito")
+  expect is_look_booked(tab)
+  tab.click("Close")
+  run_months(tab, 1)
+  expect tab.has_text(css(".toast"), "Second looks on 4 Jan 2027: 1 of 1 awarded")
+  open_case(tab, 883, "Luis Ito")
+  expect outcome(tab) == "Awarded"
+  tab.click("Close")
+  tab.click("Back a month")
+  expect tab.count(css("dialog")) == 0 and tab.is_visible("104 weeks left")
+  open_case(tab, 883, "Luis Ito")
+  expect outcome(tab) == "Refused" and is_look_booked(tab)
 }

@@ -2,6 +2,7 @@
 import icons { Icon }
 import widgets/dialog
 import ../rules/evidence { Kind }
+import ../rules/office { looks_a_week }
 import ../session
 
 pub view Explanation() {
@@ -33,7 +34,7 @@ pub view Explanation() {
         </li>
         <li>
           <b>"Rushing."</b>
-          " A quick review refuses more people who qualify. Most of them appeal, and by then they may need fresh evidence. The rest go without."
+          " A quick review refuses more people who qualify. Most of them appeal, and by then they may need fresh evidence. The rest go without. You can look again at up to {looks_a_week} refusals a week yourself, while their evidence is current. “All cases” finds them."
         </li>
       </ul>
       <h3>"Whatever you do"</h3>

@@ -74,13 +74,18 @@ view Summary() {
 }
 
 view CarryOnCard() {
+  live looks = session.term.office.booked_looks.size
+
   <article class="carry-on" aria-label="Carry on" tabindex="-1">
     <h3>"Carry on"</h3>
     <p class="about">
       if @booked.is_empty() {
-        "Today's office, with nothing booked."
+        "Today's office, with {if @looks == 0 { "nothing" } else { "no steps" }} booked."
       } else {
         "Today's office, with these steps booked. Adopting a plan replaces them."
+      }
+      if @looks > 0 {
+        " This and every plan allow for this week's {@looks.with_noun("second look", "second looks")}."
       }
     </p>
     <ol aria-label="Booked steps">
