@@ -115,3 +115,23 @@ test "the steps that are skipped are those that were foreseen, for the same reas
   played.run_until(january + 25)
   expect played.attempts.map(attempt => attempt.step) == steps and obstacles(played) == foreseen
 }
+
+test "a move is booked for the earliest step that will make it, and not one that'll be skipped" {
+  var played = Term(:surge)
+  played.make(:adopt(overreach))
+  expect played.week_booked_for(:recruit(:decisions)) == january
+  skipped: List<Move> = [:transfer(:appeals, :decisions), :recruit(:requests)]
+  for move in skipped + [:recruit(:appeals), :set_moved_up(0, true)] {
+    expect played.week_booked_for(move) is none
+  }
+
+  // Appeals can't spare anyone in January, but can in March and April.
+  played.make(:adopt([
+    Step { week: april, adjustment: :transfer(:appeals, :decisions) },
+    Step { week: january, adjustment: :transfer(:appeals, :decisions) },
+    Step { week: february, adjustment: :transfer(:requests, :appeals) },
+    Step { week: february, adjustment: :transfer(:requests, :appeals) },
+    Step { week: march, adjustment: :transfer(:appeals, :decisions) },
+  ]))
+  expect played.week_booked_for(:transfer(:appeals, :decisions)) == march
+}

@@ -103,6 +103,18 @@ pub fn Term.foresee(self, planned: [Step]) -> List<Obstacle?> {
   steps.foresee(planned, @week(), @office.staff, @office.policy)
 }
 
+// The first week in which a booked step will make this move. One that'll be skipped doesn't count.
+pub fn Term.week_booked_for(self, move: Move) -> Int? {
+  adjustment = try move.adjustment()
+  obstacles = @foresee(@booked)
+  var weeks = List<Int>()
+  for position, step in @booked {
+    if step.adjustment == adjustment and obstacles[position] is none { weeks.push(step.week) }
+  }
+
+  weeks.min()
+}
+
 // The staff and instructions that this week will be worked with, once its booked steps are made.
 pub fn Term.after_due_steps(self) -> (Staff, Policy) {
   var staff = copy @office.staff, policy = copy @office.policy

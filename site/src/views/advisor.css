@@ -11,9 +11,10 @@ aside {
 }
 
 p { margin: 0; font-size: 0.92rem; }
+.booked { font-weight: 600; }
 button { border: 1px solid var(--primary); background: var(--card); color: var(--primary-text); }
 
 @media (max-width: 900px) {
   aside { padding-block: 0.6rem; }
-  p { flex: 1 1 80%; }
+  p:not(.booked) { flex: 1 1 80%; }
 }

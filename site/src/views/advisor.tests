@@ -1,4 +1,6 @@
 import test_tabs { css, open_tab }
+import ../rules/samples { train }
+import ./reading { open_with_plans, run_months }
 
 with test_tabs
 
@@ -22,4 +24,17 @@ test "a double click takes one suggestion" {
   tab = open_tab("/")
   tab.double_click("Time the requests")
   expect tab.is_checked("Timed together") and tab.is_checked("First in the tray")
+}
+
+test "a suggestion that a booked step will make gives the date, and keeps its button" {
+  set_time_limit(120s)
+  tab = open_with_plans([("Train", train)])
+  expect tab.is_enabled("Time the requests") and not tab.has_text(css("aside"), "booked")
+  tab.click("Adopt Train")
+  expect tab.is_enabled("Time the requests") and tab.is_visible("This is booked for 4 Jan 2027.")
+  run_months(tab, 1)
+  expect tab.is_enabled("Put the nearest expiry first")
+    and tab.is_visible("This is booked for 1 Mar 2027.")
+  tab.click("Cancel 1 Mar 2027, Work first on: Nearest expiry")
+  expect tab.is_enabled("Put the nearest expiry first") and not tab.has_text(css("aside"), "booked")
 }
