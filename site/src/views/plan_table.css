@@ -1,5 +1,5 @@
-/* The table expects the page's background, and here it sits on a card. */
-.compared :global(table), .compared :global(th), .compared :global(td) { background: var(--card); }
+/* The table expects the page's background, and here it sits on a card. A row that's pointed at keeps its shade. */
+.compared :global(table), .compared :global(th), .compared :global(tr:not(:hover) td) { background: var(--card); }
 .compared :global(th) { white-space: normal; }
 
 .name { height: auto; min-width: 6.5rem; max-width: 16rem; justify-content: start; padding-block: 0.25rem; overflow-wrap: anywhere; text-align: start; white-space: normal; }
