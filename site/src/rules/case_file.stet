@@ -35,6 +35,10 @@ pub type Case {
   claim every decision in @decisions {
     decision.outcome == judge(@applicant.merits, decision.review)
   }
+  // Nobody is awarded who doesn't qualify, on a second look or otherwise.
+  claim every decision in @decisions {
+    if decision.outcome == :awarded { @applicant.merits.is_eligible }
+  }
   // A second look goes by current evidence too, whichever way it comes out.
   claim if @looked_again is some(week) {
     every need in @needs { was_current(need, week) }
@@ -221,15 +225,39 @@ pub fn Case.is_awarded_on_second_look(self) -> Bool {
 }
 
 // A look can award the case, so it needs current evidence as any other decision does.
+pub spec fn may_have_look(case: Case, week: Int) -> Bool {
+  case.decisions.size == 1
+    and case.decisions[0].outcome == :refused
+    and case.appeals.is_empty()
+    and case.looked_again is none
+    and every need in case.needs { was_current(need, week) }
+}
+
 pub fn Case.can_look_again(self, week: Int) -> Bool {
+  claim result == may_have_look(self, week)
+
   @is_refused_without_appeal()
     and @looked_again is none
     and @needs.all(need => need.is_current(week))
 }
 
+// A look is recorded, and awards the person that week if a careful review would. If not, it leaves
+// their decisions as they were.
+pub spec fn had_look(week: Int, before: Case, after: Case) -> Bool {
+  award = Decision { week, review: :second_look, outcome: :awarded }
+  after.looked_again == week
+    and if judge(before.applicant.merits, :first(:careful)) == :awarded {
+      after.decisions == before.decisions + [award]
+    } else {
+      after.decisions == before.decisions
+    }
+}
+
 // Returns whether it awards the case. If not, the refusal stands with its old date.
 pub fn Case.look_again(edit self, week: Int) -> Bool {
   require @can_look_again(week)
+  claim result == @is_awarded_on_second_look() and had_look(week, old self, self)
+  claim identical(self, Case { ..old self, decisions: @decisions, looked_again: week })
 
   @looked_again = week
   outcome = judge(@applicant.merits, :second_look)

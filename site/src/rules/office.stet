@@ -1,5 +1,5 @@
 // The whole office, and what happens in it from one week to the next.
-import ./case_file { Case, carries_on }
+import ./case_file { Case, carries_on, had_look, may_have_look }
 import ./evidence { Need }
 import ./planner { follows_plan }
 import ./policy { Policy }
@@ -39,6 +39,11 @@ pub type Office {
         letter.case == id and letter.contents == :appeal and letter.due == due
       }
     }
+  }
+  // At most three looks are booked, each for a different case that can have one this week.
+  claim @booked_looks.size <= 3
+  claim every at, id in @booked_looks {
+    id < @cases.size and may_have_look(@cases[id], @week) and not @booked_looks[..at].has(id)
   }
   // Whatever the office does, it keeps every case, with its clock and its record.
   claim every method { keeps_cases(old @cases, @cases) and @world == old @world }
@@ -107,8 +112,15 @@ pub fn Office.pass_week(edit self, demand: Int) {
     }
   }
 
-  // An appeal reopens its case as soon as it's due, so no wait is hidden by losing one.
-  claim lodges_appeals(@world, @week, old @cases, @cases)
+  // An appeal reopens its case as soon as it's due, so no wait is hidden by losing one. The one
+  // exception is for someone who was awarded this week, on a look that was booked for them.
+  claim every id, before in old @cases {
+    is_awarded = (old @booked_looks).has(id) and @cases[id].is_awarded_on_second_look()
+    is_awarded or lodges_appeal(@world, @week, before, @cases[id])
+  }
+
+  // Every look that was booked is made, and no other.
+  claim @booked_looks.is_empty() and makes_looks(old @booked_looks, old @week, old @cases, @cases)
 
   // Every case that a desk has room to decide this week is decided.
   claim if (old self).trays() returns waiting { decides_in_turn(waiting, old @cases, @cases) }
@@ -160,9 +172,22 @@ spec fn appeal_week(world: World, case: Case) -> Int? {
 
 // Every appeal that was due by that week has reopened its case.
 spec fn lodges_appeals(world: World, week: Int, before: [Case], after: [Case]) -> Bool {
+  before.size <= after.size
+    and every id, case in before { lodges_appeal(world, week, case, after[id]) }
+}
+
+spec fn lodges_appeal(world: World, week: Int, before: Case, after: Case) -> Bool {
+  if appeal_week(world, before) is some(due) and due <= week {
+    after.is_open() and after.appeals == before.appeals + [week]
+  }
+}
+
+spec fn makes_looks(booked: [Size], week: Int, before: [Case], after: [Case]) -> Bool {
   before.size <= after.size and every id, case in before {
-    if appeal_week(world, case) is some(due) and due <= week {
-      after[id].is_open() and after[id].appeals == case.appeals + [week]
+    if booked.has(id) {
+      had_look(week, case, after[id])
+    } else {
+      after[id].looked_again == case.looked_again
     }
   }
 }
@@ -226,6 +251,7 @@ spec fn only_decides(week: Int, pace: Pace, before: [Case], after: [Case]) -> Bo
   before.size == after.size and every id, earlier in before {
     (later, count) = (after[id], earlier.decisions.size)
     later.appeals == earlier.appeals
+      and later.decisions.size <= count + 1
       and if later.decisions.size > count {
         made = later.decisions[count]
         earlier.is_open() and made.week == week and (count > 0 or made.review == Review.first(pace))
@@ -276,6 +302,18 @@ fn Office.decide(edit self, id: Size) {
 
 // The manager makes these, so they take no desk's time.
 fn Office.make_looks(edit self) {
+  claim @booked_looks.is_empty() and makes_looks(old @booked_looks, @week, old @cases, @cases)
+  claim @cases.size == old @cases.size and every id, before in old @cases {
+    if (old @booked_looks).has(id) {
+      identical(@cases[id].needs, before.needs) and @cases[id].appeals == before.appeals
+    } else {
+      identical(@cases[id], before)
+    }
+  }
+
+  // With none booked, the week is just what it was before there were second looks.
+  claim if old @booked_looks.is_empty() { identical(self, old self) }
+
   for id in replace(edit @booked_looks, []) {
     if @cases[id].look_again(@week) {
       @post.retain(letter => letter.case != id or letter.contents != :appeal)
@@ -284,6 +322,7 @@ fn Office.make_looks(edit self) {
 }
 
 fn Office.open_post(edit self) {
+  proved require @booked_looks.is_empty()
   claim @cases.size == old @cases.size
   claim every id, before in old @cases { @cases[id].decisions == before.decisions }
   claim lodges_appeals(@world, @week, old @cases, @cases)

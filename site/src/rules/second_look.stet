@@ -9,6 +9,14 @@ pub type Hindrance = refused_on_appeal | had_one | expired(Need) | term_is_over 
 
 // It's none for a case that isn't refused. A reason that will last comes before one that will pass.
 pub fn hindrance(played: Term, id: Size) -> Hindrance? {
+  require id < played.office.cases.size
+
+  // There's a reason for just those refusals that have no look booked, and can't have one.
+  claim (result is not none)
+    == (played.office.cases[id].standing_decision()?.outcome is some(:refused)
+      and not played.office.is_look_booked(id)
+      and not played.allows(:set_look_booked(id, true)))
+
   case = played.office.cases[id]
   if case.standing_decision()?.outcome != some(:refused) or played.office.is_look_booked(id) {
     return none

@@ -1,5 +1,6 @@
 // A manager's two years in one office: what they did, and what the figures were each week.
 import ./calendar { handover, last_week }
+import ./case_file { may_have_look }
 import ./office { Office, keeps_cases, reviews_at, same_evidence, same_records }
 import ./policy { Order, Policy, Timing }
 import ./report { Report, quarter, waits }
@@ -219,6 +220,22 @@ pub fn Term.make(edit self, move: Move) {
 
   // Neither does anything to the office yet.
   claim if move is :adopt(_) | :cancel(_) { identical(@office, old @office) }
+
+  // A look is booked whenever the case may have one and the week has room, and can be taken back.
+  spec looks = old @office.booked_looks
+  claim @office.booked_looks == match move {
+    :set_look_booked(id, is_booked) if not old @is_over() => if not is_booked {
+      looks.filter(other => other != id)
+    } else if 0 <= id < @office.cases.size
+        and may_have_look(@office.cases[id], @office.week)
+        and not looks.has(id)
+        and looks.size < 3 {
+      looks + [id]
+    } else {
+      looks
+    }
+    else => looks
+  }
 
   if not @allows(move) { return }
   match move {

@@ -43,6 +43,10 @@ pub proof fn slowing_down_refuses_nobody_new(merits: Merits, slow: Pace, fast: P
   claim if judge(merits, :first(fast)) == :awarded { judge(merits, :first(slow)) == :awarded }
 }
 
+pub proof fn a_second_look_is_careful(merits: Merits) {
+  claim judge(merits, :second_look) == judge(merits, :first(:careful))
+}
+
 test "a pace refuses the share of eligible people that it says" {
   pace = each(Pace.all)
   var refused = 0
