@@ -1,6 +1,6 @@
 import json
 import test_tabs { BrowserTab, css, open_tab, wait }
-import ./views/reading { add_staff, expected_figures, figures, run_months, term_after }
+import ./views/reading { add_staff, expected_figures, figures, open_term, run_months, term_after }
 
 with test_tabs
 
@@ -139,4 +139,16 @@ test "a save that can't be read gives a fresh start" {
   tab.store(:local, "term", "not a term")
   tab.reload()
   expect tab.is_visible("104 weeks left")
+}
+
+test "a term with all the looks that it has room for loads with the right figures" {
+  set_time_limit(240s)
+  var played = Term(:clearance_drive)
+  while not played.is_over() {
+    for id in 0..played.office.cases.size { played.make(:set_look_booked(id, true)) }
+    played.run_until(played.week() + 1)
+  }
+
+  expect played.log.size > 200
+  expect figures(open_term(played)) == expected_figures(played)
 }

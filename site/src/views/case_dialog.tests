@@ -178,6 +178,28 @@ test "booked looks count in the plans' figures at once, and in the target once t
   expect with_looks([], week: march + 1).totals().wrongly_refused == 30
 }
 
+test "two tabs share the week's three looks" {
+  set_time_limit(120s)
+  first = open_term(with_looks([873, 883]))
+  second = open_tab("/")
+  open_case(second, 1018, "Edith Petrov")
+  expect second.is_enabled("Look again")
+  book_look(first, 894, "Amir Lund")
+  wait(1s)
+  open_case(second, 1018, "Edith Petrov")
+  expect second.is_disabled("Look again")
+}
+
+test "a refusal's buttons fit the narrowest phone" {
+  set_time_limit(120s)
+  tab = open_term(with_looks([]))
+  tab.resize(320, 740)
+  book_look(tab, 883, "Luis Ito")
+  left_edge = tab.bounding_box(css("#second-look")).x
+  expect tab.bounding_box("Look again").x >= left_edge
+  expect not tab.overflows_horizontally(css("dialog"))
+}
+
 test "each press is one change, and a look outlasts a reload and going back a month" {
   set_time_limit(120s)
   tab = open_term(with_looks([]))
