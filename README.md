@@ -10,7 +10,7 @@ It's a web page with no server, written in Stet. Stet's pages are experimental, 
 
 ## A question for the owner
 
-**Should a refusal get a second look once some of its evidence has expired?** The ticket offers one to anyone who was refused at their first review and hasn't appealed. But a look can award them, and SPEC.md says that a case is decided only while all its evidence is current. That rule is kept, so such a look can't be booked, and the page says what expired and when. This rules out most refusals: on the clearance drive's first day, 13 of the 66 in "All cases" that are otherwise eligible can have one. To reach the rest, a look would have to ask for fresh evidence, which takes the desks' time.
+**Should a refusal get a second look once some of its evidence has expired?** The ticket offers one to anyone who was refused at their first review and hasn't appealed. But a look can award them, and SPEC.md says that a case is decided only while all its evidence is current. That rule is kept, so such a look can't be booked, and the page says what expired and when. This rules out most refusals: on the clearance drive's first day, only 12 of the 73 such refusals in "All cases" can have one. To reach the rest, a look would have to ask for fresh evidence, which takes the desks' time.
 
 ## Using it
 
@@ -43,28 +43,32 @@ It's a web page with no server, written in Stet. Stet's pages are experimental, 
 
 | Rule | Proved | Only tested |
 |-|-|-|
-| A case is decided only while all its required evidence is current. | Every decision on a case falls in a week when each required piece was current. None is waived, and no decision is backdated. A piece is added only if it was asked for, is dated the week that it's added, and keeps that date. Every ready case is put in a tray, and each one that its desk has room for is decided that week. | That a piece comes only once its request has been sent and the post has taken its time. How much room a desk has, that a tray's order is the one that you chose, and no case is left with nothing on its way. |
-| Nobody is refused because the office let evidence expire. | Only a decision closes a case. Its outcome follows from the person's merits, and the pace or stage of appeal that it's reviewed at, and from nothing else. Every first review is at the pace that was last set, by you or by a booked step, whether or not the case was moved up. Anyone who qualifies wins a final appeal. | That the page's buttons set the pace that they name. At one pace, everyone gets the same decisions in a clogged office as in one with no queues. |
-| Waiting time runs from the first application, through every appeal. | Everyone who applies gets a case, whose clock starts in the week that they came. A wait is counted from then, to now or to the decision that stands. No passing week, appeal or move of yours drops a case or shifts its clock. An appeal that's due reopens its case that week, and how a refusal was reached has no bearing on whether one comes. | How many people appeal, and that no appeal comes early. That a reload or an undo brings back the same clocks. The waits that the page shows. |
+| A case is decided only while all its required evidence is current. | Every decision on a case, and every second look, falls in a week when each required piece was current. None is waived, and no decision is backdated. A piece is added only if it was asked for, is dated the week that it's added, and keeps that date. Every ready case is put in a tray, and each one that its desk has room for is decided that week. | That a piece comes only once its request has been sent and the post has taken its time. How much room a desk has, that a tray's order is the one that you chose, and no case is left with nothing on its way. |
+| Nobody is refused because the office let evidence expire. | Only a decision closes a case. Its outcome follows from the person's merits, and the kind of review (its pace, a second look or a stage of appeal), and from nothing else. Every first review is at the pace that was last set, by you or by a booked step, whether or not the case was moved up. Anyone who qualifies wins a final appeal. | That the page's buttons set the pace that they name. At one pace, everyone gets the same decisions in a clogged office as in one with no queues. |
+| Waiting time runs from the first application, through every appeal. | Everyone who applies gets a case, whose clock starts in the week that they came. A wait is counted from then, to now or to the decision that stands. No passing week, appeal or move of yours drops a case or shifts its clock. An appeal that's due reopens its case that week, unless a second look has awarded it, and how a refusal was reached has no bearing on whether one comes. | How many people appeal, and that no appeal comes early. That a reload or an undo brings back the same clocks. The waits that the page shows. |
 | Reported waits include cases still open. | Each week's count, total and longest wait take in every open case, and those decided in the past 13 weeks. The totals at the end do the same for the whole term. The average is the total over the count, and a past week's figures are never rewritten. | That the figures, charts and targets on the page show those numbers. |
 | A plan that's adopted and left to run ends with exactly the figures that it showed. | A plan's figures are read from a copy of the term that adopts it, by the same move as yours, and runs to the end. A term comes out the same however often it's stopped along the way. | That a reload or going back gives the same term. That the page shows those figures, and never old ones. |
 | Writing or comparing plans changes nothing in the real office, and a term with nothing booked runs as before. | Adopting and cancelling leave the office as it is. In a week with no step due, the steps change neither the staff nor the instructions. | That writing and comparing leave the page's term alone, and that a term ends with the figures that it had before there were plans. |
 | A plan obeys every rule that the real office does. | Its copy is a term like any other, so all that's proved above holds for it. It drops no case and shifts no clock, and its total wait counts those still waiting. | That a step does just what the same change by hand would. |
+| A second look never costs anyone an appeal, unless it awards them. | A look that doesn't award leaves the case's decisions, appeals and evidence as they were. Every appeal that's still to come stays in the post, and reopens its case when it's due. | That the appeal comes no sooner than it would have, and that the figures are as they would have been. |
+| A second look never awards someone who doesn't qualify. | No decision of any kind does. A look awards just those whom a careful first review would, and is dated the week that's run. | That the award counts among decisions overturned, and not among appeals. |
+| A term with no second looks runs as before, and today's saves still load. | In a week with none booked, the part of the week that makes looks changes nothing. | That saves from the last two versions load, and end with the figures that they had then. |
 
-Four more things are proved:
+Five more things are proved:
 
 - **Timed requests.** Each is planned to be due in the first week in which all the evidence could be current, allowing for the work that's ahead of it in its tray and for the post's usual time. When the office raises requests, it raises just those that are planned for that week. That it does so every week is only tested, and so is who counts as ahead. A closed case never has a request left in a tray. The plan is an expectation: the post can be late, and while a tray is growing, the other pieces come too early.
 - **A fair comparison.** The same people apply in the same weeks, with the same merits, whatever you do.
 - **Steps.** Adopting books just the steps that aren't past, and cancelling drops just the one. Each booked step is tried once, in the order listed, before its week's work. An instruction then ends up in force, and a step that's skipped changes nothing. Which staff moves are skipped, and foreseeing that, are only tested.
+- **Booking a look.** During the term, one is booked just when the case has an unappealed first refusal, current evidence and no look yet, and the week has fewer than three. Taking one back drops just that one. Each that's booked is made as the week is run, and no other is. Any other refusal has a reason why not. That it's the right reason is only tested, as are the history and the notice.
 - **Who pays.** The counts of those who lose and gain follow the rule above, so nobody who's left wrongly refused is counted as gaining. If anyone loses, someone is named with their two waits, and nobody loses more, or as much with a lower number.
 
 The proofs are about calls that return, so they don't rule out a panic or an endless loop. They also assume that the code that a claim calls returns, such as the random draws of who applies and appeals. A few things are checked at run time, and panic if they fail: that only a ready case is put up for decision, that only evidence that was asked for comes, that only an open case is asked for any, that only a refusal is appealed, and that two futures being compared have as many people.
 
-Everything else is only tested: the counts of repeats and overturned decisions, staffing, advice, saving, the forecasts, and what the page draws. audit.tests checks each week's work, post and appeals against a slow model, under all 32 sets of instructions and under random changes.
+Everything else is only tested: the counts of repeats and overturned decisions, staffing, advice, saving, the forecasts, and what the page draws. audit.tests checks each week's work, post, second looks and appeals against a slow model, under all 32 sets of instructions and under random changes.
 
 ## How far to trust the list of warnings
 
-The list of cases about to need everything again, and the forecast on each case's page, come from running a copy of the office for 26 weeks, with its booked steps and no other change. In that copy all evidence takes its usual time. It has the applications and appeals that will really come, but it can't know whose post will be late, so **a case that isn't listed may still lose everything**.
+The list of cases about to need everything again, and the forecast on each case's page, come from running a copy of the office for 26 weeks, with its booked steps and looks, and no other change. In that copy all evidence takes its usual time. It has the applications and appeals that will really come, but it can't know whose post will be late, so **a case that isn't listed may still lose everything**.
 
 Tests hold each figure here. They give each of the three offices its instructions on the first day, change nothing else, and check the list every 13 weeks against what then happens.
 
@@ -105,11 +109,14 @@ On the same days, at least nine in ten of those who are told that their evidence
 - A saved plan lists its steps by date. Deleting one asks first, since Undo is only for the office.
 - Adopting and cancelling leave no mark on the charts, and nor does a step that's skipped.
 - The console's advice goes by the office as it stands. If a booked step will make the change that it suggests, it gives the earliest such date, and keeps its button. A step that will be skipped doesn't count.
+- A look that's taken back frees its place in the week, and isn't the case's one look. Like "Move up", each press leaves a mark on the charts.
+- A refusal from a careful review can have a second look, though it will come out the same.
+- Since the plans' figures allow for booked looks, they can give away how one will come out.
 - All the numbers are invented, and say nothing about any real service.
 
 ## The code
 
-site/src/rules has the office, with no vars or views. Begin with case_file.stet, and then office.stet and term.stet. The claims below each of their types hold for every method, including one that's added later. steps.stet, comparison.stet and who_pays.stet have the rules for plans. site/src/session.stet has the term, site/src/planning.stet has the plans and compares them in a worker, and site/src/views draws both. A save holds only the office's name, the week and your changes, so changing the rules changes how a saved term replays. Adopting and cancelling are among those changes, and the steps that were made follow from them. A version from before plans can't read a save that has either.
+site/src/rules has the office, with no vars or views. Begin with case_file.stet, and then office.stet and term.stet. The claims below each of their types hold for every method, including one that's added later. steps.stet, comparison.stet and who_pays.stet have the rules for plans, and second_look.stet has what the page says about looks. site/src/session.stet has the term, site/src/planning.stet has the plans and compares them in a worker, and site/src/views draws both. A save holds only the office's name, the week and your changes, so changing the rules changes how a saved term replays. Adopting and cancelling are among those changes, and the steps that were made follow from them. A version from before plans can't read a save that has either, and one from before second looks can't read a save that has a look.
 
 The page uses Stet's look, icons, data tables, dialogs, menus, tabs, toasts and tooltips, and extra/sortable for a plan's steps. It leaves out:
 
