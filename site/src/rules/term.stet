@@ -137,6 +137,11 @@ pub fn Term.run_until(edit self, week: Int) {
 
   while @week() < week and not @is_over() {
     invariant identical(self, weeks_on(old self, @office.week - old @office.week))
+    invariant if (every step in old @booked { step.week >= week }) {
+      (every step in @booked { step.week >= week })
+        and @office.policy == old @office.policy
+        and reviews_at(old @office.policy.pace, old @office.cases, @office.cases)
+    }
 
     @pass_week()
   }

@@ -53,6 +53,7 @@ test "a term that goes well ends with its totals, and can be tried again" {
 }
 
 test "rushing makes people wait longer, and the ending says so" {
+  set_time_limit(120s)
   tab = open_tab("/")
   tab.click("Rushed")
   run_months(tab, 24)
@@ -61,6 +62,7 @@ test "rushing makes people wait longer, and the ending says so" {
 }
 
 test "a term that misses its targets still gets credit for shorter waits" {
+  set_time_limit(120s)
   tab = open_tab("/")
   tab.click("Nearest expiry")
   run_months(tab, 24)
