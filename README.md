@@ -41,30 +41,34 @@ It's a web page with no server, written in Stet. Stet's pages are experimental, 
 
 ## The rules, and what's proved
 
+The proofs are about the office's rules. Two things that every rule below relies on are only tested:
+
+- **The page:** that its buttons do what they say, and that it shows the right figures, and never old ones. Stet 56 can also build correct code wrongly for a page, which no proof would notice. One such fault is known, and the code avoids it.
+- **Replaying your changes:** a reload, Undo, going back and the plans' figures all begin by rebuilding the term from its saved changes. That this gives the same term isn't proved.
+
 | Rule | Proved | Only tested |
 |-|-|-|
-| A case is decided only while all its required evidence is current. | Every decision on a case, and every second look, falls in a week when each required piece was current. None is waived, and no decision is backdated. A piece is added only if it was asked for, is dated the week that it's added, and keeps that date. Every ready case is put in a tray, and each one that its desk has room for is decided that week. | That a piece comes only once its request has been sent and the post has taken its time. How much room a desk has, that a tray's order is the one that you chose, and no case is left with nothing on its way. |
-| Nobody is refused because the office let evidence expire. | Only a decision closes a case. Its outcome follows from the person's merits, and the kind of review (its pace, a second look or a stage of appeal), and from nothing else. Every first review is at the pace that was last set, by you or by a booked step, whether or not the case was moved up. Anyone who qualifies wins a final appeal. | That the page's buttons set the pace that they name. At one pace, everyone gets the same decisions in a clogged office as in one with no queues. |
-| Waiting time runs from the first application, through every appeal. | Everyone who applies gets a case, whose clock starts in the week that they came. A wait is counted from then, to now or to the decision that stands. No passing week, appeal or move of yours drops a case or shifts its clock. An appeal that's due reopens its case that week, unless a second look has awarded it, and how a refusal was reached has no bearing on whether one comes. | How many people appeal, and that no appeal comes early. That a reload or an undo brings back the same clocks. The waits that the page shows. |
-| Reported waits include cases still open. | Each week's count, total and longest wait take in every open case, and those decided in the past 13 weeks. The totals at the end do the same for the whole term. The average is the total over the count, and a past week's figures are never rewritten. | That the figures, charts and targets on the page show those numbers. |
-| A plan that's adopted and left to run ends with exactly the figures that it showed. | A plan's figures are read from a copy of the term that adopts it, by the same move as yours, and runs to the end. A term comes out the same however often it's stopped along the way. | That a reload or going back gives the same term. That the page shows those figures, and never old ones. |
-| Writing or comparing plans changes nothing in the real office, and a term with nothing booked runs as before. | Adopting and cancelling leave the office as it is. In a week with no step due, the steps change neither the staff nor the instructions. | That writing and comparing leave the page's term alone, and that a term ends with the figures that it had before there were plans. |
-| A plan obeys every rule that the real office does. | Its copy is a term like any other, so all that's proved above holds for it. It drops no case and shifts no clock, and its total wait counts those still waiting. | That a step does just what the same change by hand would. |
-| A second look never costs anyone an appeal, unless it awards them. | A look that doesn't award leaves the case's decisions, appeals and evidence as they were. Every appeal that's still to come stays in the post, and reopens its case when it's due. | That the appeal comes no sooner than it would have, and that the figures are as they would have been. |
-| A second look never awards someone who doesn't qualify. | No decision of any kind does. A look awards just those whom a careful first review would, and is dated the week that's run. | That the award counts among decisions overturned, and not among appeals. |
-| A term with no second looks runs as before, and today's saves still load. | In a week with none booked, the part of the week that makes looks changes nothing. | That saves from the last two versions load, and end with the figures that they had then. |
+| A case is decided only while all its required evidence is current. | Every decision, and every second look, is made in a week when each required piece is current. No piece is waived, and no decision is backdated. A piece comes only if it was asked for, and keeps the date on which it came. Every ready case is put in a tray, and is decided that week if its desk has room. | That a piece comes only once its request has been sent and the post has taken its time. How much room a desk has. That a tray is in the order that you chose. That no case is left with nothing on its way. |
+| Nobody is refused because the office let evidence expire. | Only a decision closes a case. Its outcome depends on just two things: the person's merits, and the kind of review (its pace, a second look or a stage of appeal). Every first review is at the pace that was last set, by you or by a booked step. Anyone who qualifies wins a final appeal, if they make one. | That at any one pace, people get the same decisions in a clogged office as in one with no queues. |
+| Waiting time runs from the first application, through every appeal. | Everyone who applies gets a case. Their wait runs from that week, to now or to the decision that stands. No passing week, appeal or change of yours drops a case or shifts its start. An appeal reopens its case in the week that it's due, unless a second look has awarded it. How a refusal was reached has no bearing on whether it's appealed. | How many people appeal, and that no appeal comes early. |
+| Reported waits include cases still open. | Each week's average and longest wait take in every open case, and those decided in the past 13 weeks. The totals at the end do the same for the whole term. A past week's figures are never rewritten. | That the targets go by those figures. |
+| A plan that's adopted and left to run ends with exactly the figures that it showed. | A plan's figures come from a copy of the term that adopts it, just as you would, and runs to the end. A term comes out the same however often it's paused. | That the copy starts out the same as your term, since it's a replay. |
+| Writing or comparing plans changes nothing in the real office, and a term with nothing booked runs as before. | Adopting and cancelling change only what's booked, and not the office. In a week with no step due, booked steps change neither the staff nor the instructions. | That writing and comparing leave your term alone. That a term ends with the figures that it had before there were plans. |
+| A plan obeys every rule that the real office does. | A plan is run as a term like any other, so all that's proved above holds for it. | That a step does just what the same change by hand would. |
+| A second look never costs anyone an appeal, unless it awards them. | A look that doesn't award leaves the case's decisions, appeals and evidence as they were. An appeal that was coming still reopens the case when it's due. | That the figures are as they would have been. |
+| A second look never awards someone who doesn't qualify. | No decision of any kind does. A look awards just those whom a careful first review would, and is dated the week in which it's made. | That the award counts among decisions overturned, and not among appeals. |
+| A term with no second looks runs as before, and today's saves still load. | In a week with no look booked, making the looks changes nothing. | That whole terms end as they did before. That saves from the last two versions load, and end with the figures that they had then. |
+| Timed requests are planned to land together, as soon as they can. | A case's requests are all planned to land in one week, when its other pieces will still be current. That allows for the work ahead in each tray, and for the post's usual time. When the office raises requests, it raises just those that are planned for that week. A closed case has no request left in a tray. | That it's the earliest week that would do. That the office raises requests every week. Which work counts as ahead. |
+| The comparison with the office left alone is fair. | The same people apply in the same weeks, with the same merits, whatever you do. | |
+| A booked step is made as its week is run, before that week's work. | Adopting books just the steps that aren't past, and cancelling drops just the one. Each booked step is tried once, in its week and in the order listed. An instruction then ends up in force, and a new pace applies to that week's reviews. A step that's skipped changes nothing. | That a step other than a change of pace comes before the week's work. That staff moves and recruits are made, which of them are skipped, and the warnings of that. |
+| A first refusal can have one second look, with up to three in a week. | During the term, a look can be booked just when the case has an unappealed first refusal, current evidence and no look yet, and the week has fewer than three. Taking one back drops just that one. Each booked look is made as the week is run, and no other is. For any refusal that can't have one, there's a reason. | That it's the right reason. The history and the notice. |
+| A plan says who'd pay. | Those who lose and gain are counted as "Who pays" says above, so nobody who's left wrongly refused counts as gaining. If anyone loses, whoever loses most is named with their two waits. On a tie, that's the lowest case number. | |
 
-Five more things are proved:
+Timed requests are planned, and not promised. The post can be late, and while a tray is growing, the other pieces come too early.
 
-- **Timed requests.** Each is planned to be due in the first week in which all the evidence could be current, allowing for the work that's ahead of it in its tray and for the post's usual time. When the office raises requests, it raises just those that are planned for that week. That it does so every week is only tested, and so is who counts as ahead. A closed case never has a request left in a tray. The plan is an expectation: the post can be late, and while a tray is growing, the other pieces come too early.
-- **A fair comparison.** The same people apply in the same weeks, with the same merits, whatever you do.
-- **Steps.** Adopting books just the steps that aren't past, and cancelling drops just the one. Each booked step is tried once, in the order listed, before its week's work. An instruction then ends up in force, and a step that's skipped changes nothing. Which staff moves are skipped, and foreseeing that, are only tested.
-- **Booking a look.** During the term, one is booked just when the case has an unappealed first refusal, current evidence and no look yet, and the week has fewer than three. Taking one back drops just that one. Each that's booked is made as the week is run, and no other is. Any other refusal has a reason why not. That it's the right reason is only tested, as are the history and the notice.
-- **Who pays.** The counts of those who lose and gain follow the rule above, so nobody who's left wrongly refused is counted as gaining. If anyone loses, someone is named with their two waits, and nobody loses more, or as much with a lower number.
+The proofs don't rule out a panic or an endless loop. They assume that the code that they're about finishes, and that includes the random draws of who applies and appeals. A few things are checked at run time, and panic if they fail: that only a ready case is put up for decision, that only evidence that was asked for comes, that only an open case is asked for any, that only a refusal is appealed, and that two futures being compared have as many people.
 
-The proofs are about calls that return, so they don't rule out a panic or an endless loop. They also assume that the code that a claim calls returns, such as the random draws of who applies and appeals. A few things are checked at run time, and panic if they fail: that only a ready case is put up for decision, that only evidence that was asked for comes, that only an open case is asked for any, that only a refusal is appealed, and that two futures being compared have as many people.
-
-Everything else is only tested: the counts of repeats and overturned decisions, staffing, advice, saving, the forecasts, and what the page draws. audit.tests checks each week's work, post, second looks and appeals against a slow model, under all 32 sets of instructions and under random changes.
+Everything else is only tested: the counts of repeated requests, overturned decisions and people left wrongly refused, staffing, advice, saving and the forecasts. audit.tests checks each week's work, post, second looks and appeals against a slow model, under all 32 sets of instructions and under random changes.
 
 ## How far to trust the list of warnings
 
