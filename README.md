@@ -8,10 +8,6 @@ It's a web page with no server, written in Stet. Stet's pages are experimental, 
     stet prove          # proves the claims
     stet test           # runs the tests, some of them in Chromium
 
-## A question for the owner
-
-**Should a refusal get a second look once some of its evidence has expired?** The ticket offers one to anyone who was refused at their first review and hasn't appealed. But a look can award them, and SPEC.md says that a case is decided only while all its evidence is current. That rule is kept, so such a look can't be booked, and the page says what expired and when. This rules out most refusals: on the clearance drive's first day, only 12 of the 73 such refusals in "All cases" can have one. To reach the rest, a look would have to ask for fresh evidence, which takes the desks' time.
-
 ## Using it
 
 - **Run a month**, or press **Play**. There are three offices to take over, and three targets to meet by the end.
@@ -98,6 +94,8 @@ On the same days, at least nine in ten of those who are told that their evidence
 - **A case gets the pace that's in force when it's decided,** and not the one when it was first ready. A manager who stops rushing must stop for everyone, and expiry is never the ground of a refusal.
 - **A refused person is closed until their appeal arrives.** The weeks in between then count too.
 - **Timed requests go by the trays as they stand,** so now and then one piece expires before the last has come.
+- **A refusal gets no second look once a piece of its evidence has expired,** since a look can award the case. That rules out most refusals, and the case's page says what expired and when.
+- **The other decisions about looks stand.** A look that's taken back frees its place in the week, and isn't the case's one look. Like "Move up", each press leaves a mark on the charts. A refusal from a careful review can have a look, though it will come out the same. Since the plans' figures allow for booked looks, they can give away how one will come out.
 
 ## What the brief left open
 
@@ -113,9 +111,6 @@ On the same days, at least nine in ten of those who are told that their evidence
 - A saved plan lists its steps by date. Deleting one asks first, since Undo is only for the office.
 - Adopting and cancelling leave no mark on the charts, and nor does a step that's skipped.
 - The console's advice goes by the office as it stands. If a booked step will make the change that it suggests, it gives the earliest such date, and keeps its button. A step that will be skipped doesn't count.
-- A look that's taken back frees its place in the week, and isn't the case's one look. Like "Move up", each press leaves a mark on the charts.
-- A refusal from a careful review can have a second look, though it will come out the same.
-- Since the plans' figures allow for booked looks, they can give away how one will come out.
 - All the numbers are invented, and say nothing about any real service.
 
 ## The code
