@@ -137,3 +137,76 @@ test "the warnings and a case's page read the same whether this week's changes a
   expect booked == outlook_after([:set_timing(:together), :set_order(:newest)])
   expect booked != outlook_after([])
 }
+
+// The rows on every page of the list that's showing. It stops at the last page.
+fn all_rows(tab: BrowserTab) -> List<Text> {
+  is_paged = tab.count("Next page") > 0
+  if is_paged { tab.click("Page 1") }
+  var rows = tab.texts(css("#cases tbody tr"))
+  while is_paged and tab.is_enabled("Next page") {
+    tab.click("Next page")
+    rows += tab.texts(css("#cases tbody tr"))
+  }
+
+  rows
+}
+
+fn turn_to(tab: BrowserTab, target: Str) {
+  tab.click("Page 1")
+  while tab.count(target) == 0 { tab.click("Next page") }
+}
+
+fn counts(tab: BrowserTab, warnings: Int) -> Bool {
+  tab.is_visible("About to need everything again ({warnings})")
+}
+
+fn moved_up(rows: [Text]) -> List<Text> { rows.filter(row => row.ends_with("Moved up")) }
+
+test "Una Bell stays listed for as long as she's moved up, though no expiry is near" {
+  set_time_limit(120s)
+  tab = open_clearance_drive()
+  turn_to(tab, "Move up case 492")
+  tab.click("Move up case 492")
+  tab.click("Run a month")
+  rows = all_rows(tab)
+  expect rows.size == 72 and counts(tab, 71)
+  expect moved_up(rows) == ["Una Bell 492 49 19 Apr 2027 3 3 Moved up"]
+
+  turn_to(tab, "Move up case 492")
+  tab.click("Move up case 492")
+  expect all_rows(tab).size == 70 and counts(tab, 70)
+  tab.click("Undo")
+  tab.click("Run a month")
+  expect tab.is_visible("March 2027") and moved_up(all_rows(tab)).size == 1
+
+  turn_to(tab, "Open case 492, Una Bell")
+  tab.click("Open case 492, Una Bell")
+  tab.click("Run a week")
+  expect tab.texts(css(".facts dd"))[2] == "Awarded"
+  tab.click("Close")
+  expect not all_rows(tab).any(row => row.starts_with("Una Bell 492"))
+}
+
+test "Priya Thorne, who's moved up with nothing on file, is listed last" {
+  set_time_limit(120s)
+  tab = open_tab("/")
+  tab.click("All cases")
+  tab.type(css("input[type=search]"), "Priya Thorne")
+  wait(1s)
+  tab.click("Open case 1397, Priya Thorne")
+  tab.click("Move up this case")
+  tab.click("Close")
+  tab.click("About to need everything again (153)")
+  rows = all_rows(tab)
+  expect rows.size == 154 and rows.last() == "Priya Thorne 1397 0 – 0 0 Moved up"
+
+  // She stays last whichever way the expiries are sorted.
+  for _ in 0..2 {
+    tab.click("First expiry")
+    tab.click("Page 16")
+    expect tab.texts(css("#cases tbody tr")).last() == rows.last()
+  }
+
+  tab.click("Move up case 1397")
+  expect tab.is_visible("151–153 of 153") and counts(tab, 153)
+}
