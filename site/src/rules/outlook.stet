@@ -79,6 +79,11 @@ pub fn Pick.pieces_kept(self) -> Int { @moved_up.held - @moved_up.lost.size }
 // The cases with warnings, and any that's moved up and near an expiry, so that the move can be
 // taken back. Those with the most to keep come first.
 pub fn picks(cases: [Case], forecast: Forecast, timing: Timing, trays: Trays) -> List<Pick> {
+  // Nobody goes ahead of the others unseen.
+  claim every case in cases {
+    if case.is_moved_up { result.any(pick => pick.id == case.id) }
+  }
+
   found = cases.filter_map(case => pick_for(case, forecast, timing, trays))
   found.sorted_by(pick => (-pick.pieces_kept(), pick.first_expiry, pick.id))
 }
