@@ -14,7 +14,7 @@ It's a web page with no server, written in Stet. Stet's pages are experimental, 
 - Set when evidence is asked for, which cases go first, and the pace of reviews. **Add staff** moves someone to a desk, or trains one of three recruits.
 - Point at a chart to read another week, or tab to the charts and use the arrow keys.
 - Each dot is a person who's waiting. Pick one, or a name in the lists, to see their evidence over time.
-- The first list has the cases that are about to need everything again. **Move up** puts one first at every desk. If that saves it, it stays listed but is no longer counted.
+- The first list has the cases that are about to need everything again. **Move up** puts one first at every desk. Every case that's moved up is listed, whatever is on file, until it's next decided or you take the move back. It's counted only while it's still about to need everything again. One with nothing current shows no first expiry, and comes last.
 - **Look again**, on the page of someone who was just refused, has you check the refusal yourself. "All cases" finds them.
 - **Write a plan** to try changes before you make them. Plans, under the charts, sets each beside carrying on, and says who'd pay.
 - The term and the plans are kept in your browser. You can undo this week's changes, or go back a month, which forgets the changes made since. The page asks first if going back, or starting again, would lose any.
@@ -58,6 +58,7 @@ The proofs are about the office's rules. Two things that every rule below relies
 | The comparison with the office left alone is fair. | The same people apply in the same weeks, with the same merits, whatever you do. | |
 | A booked step is made as its week is run, before that week's work. | Adopting books just the steps that aren't past, and cancelling drops just the one. Each booked step is tried once, in its week and in the order listed. An instruction then ends up in force, and a new pace applies to that week's reviews. A step that's skipped changes nothing. | That a step other than a change of pace comes before the week's work. That staff moves and recruits are made, which of them are skipped, and the warnings of that. |
 | A first refusal can have one second look, with up to three in a week. | During the term, a look can be booked just when the case has an unappealed first refusal, current evidence and no look yet, and the week has fewer than three. Taking one back drops just that one. Each booked look is made as the week is run, and no other is. For any refusal that can't have one, there's a reason. | That it's the right reason. The history and the notice. |
+| Every case that's moved up is on the list. | The list has every case that's moved up, whatever is on file. | That a case stays moved up until it's decided or the move is taken back. Who else is listed, the order and the count. |
 | A plan says who'd pay. | Those who lose and gain are counted as "Who pays" says above, so nobody who's left wrongly refused counts as gaining. If anyone loses, whoever loses most is named with their two waits. On a tie, that's the lowest case number. | |
 
 Timed requests are planned, and not promised. The post can be late, and while a tray is growing, the other pieces come too early.

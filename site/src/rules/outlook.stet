@@ -61,23 +61,20 @@ pub fn warnings(cases: [Case], forecast: Forecast) -> List<Int> {
 }
 
 fn is_at_risk(case: Case, forecast: Forecast) -> Bool {
-  near_expiry(case, forecast.now) is not none and forecast.outlook(case).loses_everything()
+  case.is_open()
+    and case.next_expiry(forecast.now) is some(expiry)
+    and expiry <= forecast.now + warning_weeks
+    and forecast.outlook(case).loses_everything()
 }
 
-// An open case's next expiry, if that's close enough for a warning.
-fn near_expiry(case: Case, now: Int) -> Int? {
-  if not case.is_open() { return none }
-  expiry = try case.next_expiry(now)
-  if expiry <= now + warning_weeks { expiry } else { none }
-}
-
-// A case on the manager's list, with what it's heading for once it's moved up.
-pub data Pick { id: Int, first_expiry: Int, moved_up: Outlook }
+// A case on the manager's list, with what it's heading for once it's moved up. It has no first
+// expiry if nothing on file is current.
+pub data Pick { id: Int, first_expiry: Int?, moved_up: Outlook }
 
 pub fn Pick.pieces_kept(self) -> Int { @moved_up.held - @moved_up.lost.size }
 
-// The cases with warnings, and any that's moved up and near an expiry, so that the move can be
-// taken back. Those with the most to keep come first.
+// The cases with warnings, and every one that's moved up, so that the move can be taken back. Those
+// with the most to keep come first, and those with nothing current come last.
 pub fn picks(cases: [Case], forecast: Forecast, timing: Timing, trays: Trays) -> List<Pick> {
   // Nobody goes ahead of the others unseen.
   claim every case in cases {
@@ -85,11 +82,11 @@ pub fn picks(cases: [Case], forecast: Forecast, timing: Timing, trays: Trays) ->
   }
 
   found = cases.filter_map(case => pick_for(case, forecast, timing, trays))
-  found.sorted_by(pick => (-pick.pieces_kept(), pick.first_expiry, pick.id))
+  found.sorted_by(pick => (-pick.pieces_kept(), pick.first_expiry else Int.max_value(), pick.id))
 }
 
 fn pick_for(case: Case, forecast: Forecast, timing: Timing, trays: Trays) -> Pick? {
-  first_expiry = try near_expiry(case, forecast.now)
+  first_expiry = case.next_expiry(forecast.now)
   if case.is_moved_up {
     return Pick { id: case.id, first_expiry, moved_up: forecast.outlook(case) }
   }

@@ -299,3 +299,21 @@ test "if the post is on time, moving up a case saves the evidence that the warni
     expect pieces_lost(start.office.cases[pick.id], handover, term.office.cases[pick.id]) == 0
   }
 }
+
+test "the list has just those who are warned of or moved up, and those with nothing current last" {
+  var term = instructed(each(Scenario.all), each(Timing.all), :first_in, 0)
+  moved = term.office.cases.filter(case => case.is_open() and case.id % 5 == 0)
+  for case in moved { term.make(:set_moved_up(case.id, true)) }
+  for weeks in [0, 4, 13] {
+    term.run_until(handover + weeks)
+    cases = term.office.cases
+    undecided = moved.filter(case => cases[case.id].decisions == case.decisions)
+    expected = Set.of(warnings_in(term) + undecided.map(case => case.id))
+    listed = picks_in(term)
+    expect listed.size == expected.size and listed.all(pick => expected.has(pick.id))
+
+    has_nothing = listed.map(pick => not cases[pick.id].needs.any(it => it.is_current(term.week())))
+    expect listed.map(pick => pick.first_expiry is none) == has_nothing
+    expect has_nothing == has_nothing.sorted() and (weeks > 0 or has_nothing.has(true))
+  }
+}

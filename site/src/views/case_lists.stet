@@ -43,7 +43,7 @@ data WarningRow {
   id: Int,
   name: Text,
   wait: Int,
-  first_expiry: Int,
+  first_expiry: Int?,
   at_stake: Int,
   kept: Int,
   is_moved_up: Bool,
@@ -81,7 +81,7 @@ view Warnings() {
     data_table.table(@rows, row => "{row.id}", @columns, @query, on.query: @query = value)
 
   <p class="about">
-    "These people have two or more pieces on file. One expires within {warning_weeks} weeks, and if nothing changes, all of them will before a decision. Late post can catch out others. Moving a case up puts it first at every desk, and others wait for it. It stays listed, so that you can take that back."
+    "These people have two or more pieces on file. One expires within {warning_weeks} weeks, and if nothing changes, all of them will before a decision. Late post can catch out others. Moving a case up puts it first at every desk, and others wait for it. It stays listed, so that you can take that back, until it's next decided. That goes for any case that you move up, whatever is on file."
     if not session.term.booked.is_empty() { " The list allows for the booked steps." }
   </p>
   <data_table.Table
@@ -92,7 +92,7 @@ view Warnings() {
     view cell(row, field) {
       match field {
         "name" => <Name id={row.id} name={row.name}/>
-        "first_expiry" => "{day(row.first_expiry)}"
+        "first_expiry" => "{row.first_expiry.map(day) else "–"}"
         "actions" => <MoveUp
           class="small"
           id={row.id}
