@@ -1,7 +1,7 @@
-import test_tabs { css, open_tab }
+import test_tabs { BrowserTab, css, open_tab }
 import ../rules/calendar { handover, last_week }
 import ../rules/term { Term }
-import ./reading { add_staff, figures, repeat_weeks, run_months, term_after }
+import ./reading { add_staff, figures, open_term, repeat_weeks, run_months, term_after }
 
 with test_tabs
 
@@ -67,4 +67,42 @@ test "a term that misses its targets still gets credit for shorter waits" {
   tab.click("Nearest expiry")
   run_months(tab, 24)
   expect tab.is_visible("Shorter waits, and 1 of 3 targets met")
+}
+
+// The ending's total of the longest wait, with its label, and that of the office left alone.
+fn longest_waits(tab: BrowserTab) -> List<Text> {
+  tab.texts(css(".ending dl div", showing: "Longest wait"))
+}
+
+test "a wait that ended before the last quarter is in the totals, though the target is met" {
+  set_time_limit(120s)
+  tab = open_tab("/")
+  tab.click("Timed together")
+  run_months(tab, 4)
+  add_staff(tab, "Appeals", "Train a recruit")
+  run_months(tab, 2)
+  add_staff(tab, "Decisions", "Train a recruit")
+  run_months(tab, 18)
+  expect tab.is_visible("You broke the loop") and tab.count(css(".targets .met")) == 3
+  expect tab.texts(css(".targets b")) == ["9.8", "42", "56"]
+  expect longest_waits(tab) == ["Longest wait this term 114 weeks Left alone: 161 weeks"]
+}
+
+test "the term's longest wait can be that of someone who's still waiting" {
+  set_time_limit(120s)
+  played = term_after(104, [:set_timing(:together)])
+  expect played.office.cases.any(case => case.is_open() and last_week - case.applied == 144)
+  tab = open_term(played)
+  expect tab.is_visible("Shorter waits, and 1 of 3 targets met")
+  expect tab.texts(css(".ending .yours"))[0] == "984"
+  expect longest_waits(tab) == ["Longest wait this term 144 weeks Left alone: 161 weeks"]
+}
+
+test "the briefing and the ending say whom the targets about waits cover" {
+  set_time_limit(120s)
+  (weeks, part) = each((0, ".briefing"), (104, ".ending"))
+  expect open_term(term_after(weeks)).has_text(
+    css(part),
+    "The two targets about waits cover those still waiting or decided in the past quarter.",
+  )
 }
