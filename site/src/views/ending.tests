@@ -1,5 +1,7 @@
 import test_tabs { BrowserTab, css, open_tab }
 import ../rules/calendar { handover, last_week }
+import ../rules/policy { Order }
+import ../rules/scenario { Scenario }
 import ../rules/term { Term }
 import ./reading { add_staff, figures, open_term, repeat_weeks, run_months, term_after }
 
@@ -105,4 +107,27 @@ test "the briefing and the ending say whom the targets about waits cover" {
     css(part),
     "The two targets about waits cover those still waiting or decided in the past quarter.",
   )
+}
+
+// Runs the term out, and returns the longest that anyone was seen to be waiting in any week of it.
+fn watch_to_the_end(edit played: Term) -> Int {
+  var longest = 0
+  for week in handover..=last_week {
+    played.run_until(week)
+    for case in played.office.cases {
+      if case.is_open() { longest = max(longest, week - case.applied) }
+    }
+  }
+
+  longest
+}
+
+test "in any office and order of work, the ending gives the longest wait that any week had" {
+  set_time_limit(120s)
+  scenario = each(Scenario.all)
+  var yours = term_after(0, [:set_timing(:together), :set_order(each(Order.all))], scenario)
+  var alone = Term(scenario)
+  (longest, otherwise) = (watch_to_the_end(edit yours), watch_to_the_end(edit alone))
+  expect longest_waits(open_term(yours))
+    == ["Longest wait this term {longest} weeks Left alone: {otherwise} weeks"]
 }
