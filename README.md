@@ -47,7 +47,7 @@ The proofs are about the office's rules. Two things that every rule below relies
 | A case is decided only while all its required evidence is current. | Every decision, and every second look, is made in a week when each required piece is current. No piece is waived, and no decision is backdated. A piece comes only if it was asked for, and keeps the date on which it came. Every ready case is put in a tray, and is decided that week if its desk has room. | That a piece comes only once its request has been sent and the post has taken its time. How much room a desk has. That a tray is in the order that you chose. That no case is left with nothing on its way. |
 | Nobody is refused because the office let evidence expire. | Only a decision closes a case. Its outcome depends on just two things: the person's merits, and the kind of review (its pace, a second look or a stage of appeal). Every first review is at the pace that was last set, by you or by a booked step. Anyone who qualifies wins a final appeal, if they make one. | That at any one pace, people get the same decisions in a clogged office as in one with no queues. |
 | Waiting time runs from the first application, through every appeal. | Everyone who applies gets a case. Their wait runs from that week, to now or to the decision that stands. No passing week, appeal or change of yours drops a case or shifts its start. An appeal reopens its case in the week that it's due, unless a second look has awarded it. How a refusal was reached has no bearing on whether it's appealed. | How many people appeal, and that no appeal comes early. |
-| Reported waits include cases still open. | Each week's average and longest wait take in every open case, and those decided in the past 13 weeks. The totals at the end do the same for the whole term. A past week's figures are never rewritten. | That the targets go by those figures. |
+| Reported waits include cases still open. | Each week's average and longest wait take in every open case, and those decided in the past 13 weeks. The totals at the end do the same for the whole term. A past week's figures are never rewritten. | That the targets and the ending go by those figures. |
 | A plan that's adopted and left to run ends with exactly the figures that it showed. | A plan's figures come from a copy of the term that adopts it, just as you would, and runs to the end. A term comes out the same however often it's paused. | That the copy starts out the same as your term, since it's a replay. |
 | Writing or comparing plans changes nothing in the real office, and a term with nothing booked runs as before. | Adopting and cancelling change only what's booked, and not the office. In a week with no step due, booked steps change neither the staff nor the instructions. | That writing and comparing leave your term alone. That a term ends with the figures that it had before there were plans. |
 | A plan obeys every rule that the real office does. | A plan is run as a term like any other, so all that's proved above holds for it. | That a step does just what the same change by hand would. |
@@ -100,7 +100,7 @@ On the same days, at least nine in ten of those who are told that their evidence
 
 ## What the brief left open
 
-- The running figures cover everyone who's still waiting, or was decided in the past 13 weeks. The totals at the end cover everyone who waited during the term.
+- The running figures, and the two targets about waits, cover everyone who's still waiting, or was decided in the past 13 weeks. The totals at the end cover everyone who waited during the term, decided or not. So the term's longest wait, which is one of them, can be over 52 weeks when that target is met.
 - There can be two appeals, and each needs current evidence.
 - A request counts from when it joins a tray. If it's still there when its case is decided, it's withdrawn and no longer counts.
 - A reviewer's mistakes go one way: a quicker pace refuses more people who qualify.

@@ -6,6 +6,7 @@ pub table Total   | label: Str {
   repeats         | "Repeated requests"
   overturned      | "Decisions overturned"
   wrongly_refused | "Left wrongly refused"
+  longest_wait    | "Term's longest wait"
 }
 
 pub fn Total.of(self, totals: Report) -> Int {
@@ -14,5 +15,11 @@ pub fn Total.of(self, totals: Report) -> Int {
     :repeats => totals.repeats
     :overturned => totals.overturned
     :wrongly_refused => totals.wrongly_refused
+    :longest_wait => totals.waits.longest
   }
+}
+
+pub fn Total.text_for(self, totals: Report) -> Text {
+  figure = @of(totals)
+  if self == :longest_wait { figure.with_noun("week", "weeks") } else { figure.with_commas() }
 }

@@ -11,6 +11,7 @@ p { max-width: 56rem; margin: 0; font-size: 0.92rem; line-height: 1.4; }
 .targets li.met { color: var(--fresh); }
 .targets span { color: var(--foreground); }
 .targets b { margin-left: auto; font-variant-numeric: tabular-nums; }
+.covers { margin-top: 0.2rem; color: var(--muted-foreground); font-size: 0.78rem; }
 
 @media (max-width: 760px) {
   .briefing { grid-template-columns: minmax(0, 1fr); }

@@ -46,4 +46,7 @@ pub view Targets() {
       </li>
     }
   </ul>
+  <p class="covers">
+    "The two targets about waits cover those still waiting or decided in the past quarter."
+  </p>
 }

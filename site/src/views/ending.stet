@@ -35,8 +35,8 @@ pub view Ending() {
         for total in Total.all {
           <div>
             <dt>{total.label}</dt>
-            <dd class="yours">{total.of(@yours).with_commas()}</dd>
-            <dd class="alone">"Left alone: {total.of(@alone).with_commas()}"</dd>
+            <dd class="yours">{total.text_for(@yours)}</dd>
+            <dd class="alone">"Left alone: {total.text_for(@alone)}"</dd>
           </div>
         }
       </dl>
@@ -47,7 +47,7 @@ pub view Ending() {
       }
     </div>
     <div class="next">
-      <Targets/>
+      <div><Targets/></div>
       <div class="row">
         <button class="primary" on.click={session.take_over(session.scenario)}>"Try again"</button>
         <OfficeMenu/>

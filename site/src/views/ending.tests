@@ -7,25 +7,30 @@ import ./reading { add_staff, figures, open_term, repeat_weeks, run_months, term
 
 with test_tabs
 
-// The years waited, the repeats, the overturned decisions and the wrong refusals since the
-// handover.
+// The years waited, the repeats, the overturned decisions, the wrong refusals and the longest wait
+// since the handover.
 fn expected_totals(played: Term) -> List<Int> {
-  var weeks = 0, repeats = 0, overturned = 0, wrong = 0
+  var waits = List<Int>(), repeats = 0, overturned = 0, wrong = 0
   for case in played.office.cases {
     repeats += repeat_weeks(case).count(week => week > handover)
     if case.is_open() {
-      weeks += last_week - case.applied
+      waits.push(last_week - case.applied)
       continue
     }
 
     last = case.decisions[case.decisions.size - 1]
     if last.week < handover { continue }
-    weeks += last.week - case.applied
+    waits.push(last.week - case.applied)
     if last.outcome == :awarded and case.decisions.size > 1 { overturned += 1 }
     if last.outcome == :refused and case.applicant.merits.is_eligible { wrong += 1 }
   }
 
-  [(F64(weeks) / 52.0).round().to_int() else -1, repeats, overturned, wrong]
+  years = (F64(waits.sum()) / 52.0).round().to_int() else -1
+  [years, repeats, overturned, wrong, waits.max() else -1]
+}
+
+fn as_shown(totals: [Int]) -> List<Text> {
+  totals[..4].map(n => n.with_commas()) + ["{totals[4]} weeks"]
 }
 
 test "a term that goes well ends with its totals, and can be tried again" {
@@ -41,8 +46,8 @@ test "a term that goes well ends with its totals, and can be tried again" {
   ]))
   alone = expected_totals(term_after(104))
   expect tab.is_visible("You broke the loop")
-  expect tab.texts(css(".ending .yours")) == yours.map(n => n.with_commas())
-  expect tab.texts(css(".ending .alone")) == alone.map(n => "Left alone: {n.with_commas()}")
+  expect tab.texts(css(".ending .yours")) == as_shown(yours)
+  expect tab.texts(css(".ending .alone")) == as_shown(alone).map(text => "Left alone: {text}")
   expect tab.has_text(
     css(".summary"),
     "waited {(alone[0] - yours[0]).with_commas()} years less than",
@@ -73,7 +78,7 @@ test "a term that misses its targets still gets credit for shorter waits" {
 
 // The ending's total of the longest wait, with its label, and that of the office left alone.
 fn longest_waits(tab: BrowserTab) -> List<Text> {
-  tab.texts(css(".ending dl div", showing: "Longest wait"))
+  tab.texts(css(".ending dl div", showing: "longest wait"))
 }
 
 test "a wait that ended before the last quarter is in the totals, though the target is met" {
@@ -87,7 +92,7 @@ test "a wait that ended before the last quarter is in the totals, though the tar
   run_months(tab, 18)
   expect tab.is_visible("You broke the loop") and tab.count(css(".targets .met")) == 3
   expect tab.texts(css(".targets b")) == ["9.8", "42", "56"]
-  expect longest_waits(tab) == ["Longest wait this term 114 weeks Left alone: 161 weeks"]
+  expect longest_waits(tab) == ["Term's longest wait 114 weeks Left alone: 161 weeks"]
 }
 
 test "the term's longest wait can be that of someone who's still waiting" {
@@ -97,7 +102,7 @@ test "the term's longest wait can be that of someone who's still waiting" {
   tab = open_term(played)
   expect tab.is_visible("Shorter waits, and 1 of 3 targets met")
   expect tab.texts(css(".ending .yours"))[0] == "984"
-  expect longest_waits(tab) == ["Longest wait this term 144 weeks Left alone: 161 weeks"]
+  expect longest_waits(tab) == ["Term's longest wait 144 weeks Left alone: 161 weeks"]
 }
 
 test "the briefing and the ending say whom the targets about waits cover" {
@@ -129,5 +134,5 @@ test "in any office and order of work, the ending gives the longest wait that an
   var alone = Term(scenario)
   (longest, otherwise) = (watch_to_the_end(edit yours), watch_to_the_end(edit alone))
   expect longest_waits(open_term(yours))
-    == ["Longest wait this term {longest} weeks Left alone: {otherwise} weeks"]
+    == ["Term's longest wait {longest} weeks Left alone: {otherwise} weeks"]
 }
