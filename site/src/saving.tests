@@ -1,5 +1,5 @@
-import test_tabs { BrowserTab, css, open_tab }
-import ./views/reading { run_months, steps_of, write_plan }
+import test_tabs { BrowserTab, css, open_tab, wait }
+import ./views/reading { change_office, run_months, steps_of, write_plan }
 
 with test_tabs
 
@@ -65,4 +65,61 @@ test "plans that can't be read are left as they are, until the manager starts af
   tab.reload()
   expect notices(tab).is_empty() and plan_names(tab) == ["New"] and is_first_of_february(tab)
   expect steps_of(tab, "New") == ["1 Mar 2027 Pace of reviews: Careful"]
+}
+
+type Damage = cut_short | empty | later_version
+
+fn Damage.done_to(self, text: Str) -> Text {
+  match self {
+    :cut_short => cut_short(text)
+    :empty => ""
+    :later_version => text.replace("paper_chase", "an_office_to_come")
+  }
+}
+
+// How the page meets it. A tab that's frozen misses what another one writes.
+type Arrival = at_reload | heard | missed
+
+// Uses every control that saves, and reads back that each still works.
+fn use_everything(tab: BrowserTab) {
+  tab.click("Brisk")
+  tab.click("Undo")
+  expect tab.is_checked("Steady")
+  tab.click("Play")
+  wait(1s)
+  run_months(tab, 1)
+  tab.click("Back a month")
+  change_office(tab, "The surge")
+  write_named(tab, "First")
+  write_named(tab, "Second")
+  tab.click("Edit First")
+  tab.type("Name", "Renamed")
+  tab.click("Save plan")
+  tab.click("Delete Second")
+  tab.click("Delete")
+  tab.click("Adopt Renamed")
+  run_months(tab, 1)
+  expect plan_names(tab) == ["Renamed"] and is_first_of_february(tab)
+  expect tab.texts(css("#booked-summary")) == ["1 step is booked."]
+}
+
+test "however a save came to be unreadable, no control replaces it, and the other is still saved" {
+  set_time_limit(120s)
+  (key, notice) = each(("term", term_notice), ("plans", plans_notice))
+  arrival = each(Arrival.all)
+  tab = open_with_both_saved()
+  damaged = each(Damage.all).done_to(stored(tab, key))
+  tab.store(:local, key, damaged, is_heard: arrival != :missed)
+  if arrival == :at_reload { tab.reload() }
+  use_everything(tab)
+  expect stored(tab, key) == damaged and notices(tab) == [notice]
+
+  tab.reload()
+  expect stored(tab, key) == damaged and notices(tab) == [notice]
+  if key == "term" {
+    change_office(tab, "The surge")
+    expect plan_names(tab) == ["Renamed"]
+  } else {
+    expect tab.is_visible("The surge") and is_first_of_february(tab)
+  }
 }
