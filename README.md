@@ -19,6 +19,13 @@ It's a web page with no server, written in Stet. Stet's pages are experimental, 
 - **Write a plan** to try changes before you make them. Plans, under the charts, sets each beside carrying on, and says who'd pay.
 - The term and the plans are kept in your browser. You can undo this week's changes, or go back a month, which forgets the changes made since. The page asks first if going back, or starting again, would lose any.
 
+## A save that can't be read
+
+- The term and the plans are saved apart. If either can't be read, the page says which, and keeps the other. A first visit says nothing.
+- That save is left untouched until you press **Start afresh** for it. Until then the page works, and goes on saying that the term, or the plans, aren't being saved. A reload loses what wasn't.
+- Starting afresh saves what's on the page there and then, and saving goes on as usual. If the browser has no room for it, the page says so, and nothing is replaced.
+- If a save becomes unreadable while the page is open, what's on the page stays. If it becomes readable, as when another tab starts afresh, the page loads it in place of what wasn't saved.
+
 ## Plans
 
 - **Writing.** Each office keeps up to three named plans, of up to twelve steps. A step sets the timing, order or pace, moves someone between desks, or trains a recruit. It's dated this week, or a later month's first week within the term. Plans outlast a reload, going back, trying again and changing office.
@@ -59,6 +66,7 @@ The proofs are about the office's rules. Two things that every rule below relies
 | A booked step is made as its week is run, before that week's work. | Adopting books just the steps that aren't past, and cancelling drops just the one. Each booked step is tried once, in its week and in the order listed. An instruction then ends up in force, and a new pace applies to that week's reviews. A step that's skipped changes nothing. | That a step other than a change of pace comes before the week's work. That staff moves and recruits are made, which of them are skipped, and the warnings of that. |
 | A first refusal can have one second look, with up to three in a week. | During the term, a look can be booked just when the case has an unappealed first refusal, current evidence and no look yet, and the week has fewer than three. Taking one back drops just that one. Each booked look is made as the week is run, and no other is. For any refusal that can't have one, there's a reason. | That it's the right reason. The history and the notice. |
 | Every case that's moved up is on the list. | The list has every case that's moved up, whatever is on file. | That a case stays moved up until it's decided or the move is taken back. Who else is listed, the order and the count. |
+| Nothing replaces a save that can't be read until you say so. | Only three functions write to the browser's storage: one saves the term, one saves the plans, and one starts afresh. Only the notices lead to the third. | That the first two leave an unreadable save alone, and what the notices say. |
 | A plan says who'd pay. | Those who lose and gain are counted as "Who pays" says above, so nobody who's left wrongly refused counts as gaining. If anyone loses, whoever loses most is named with their two waits. On a tie, that's the lowest case number. | |
 
 Timed requests are planned, and not promised. The post can be late, and while a tray is growing, the other pieces come too early.
@@ -116,7 +124,7 @@ On the same days, at least nine in ten of those who are told that their evidence
 
 ## The code
 
-site/src/rules has the office, with no vars or views. Begin with case_file.stet, and then office.stet and term.stet. The claims below each of their types hold for every method, including one that's added later. steps.stet, comparison.stet and who_pays.stet have the rules for plans, and second_look.stet has what the page says about looks. site/src/session.stet has the term, site/src/planning.stet has the plans and compares them in a worker, and site/src/views draws both. A save holds only the office's name, the week and your changes, so changing the rules changes how a saved term replays. Adopting and cancelling are among those changes, and the steps that were made follow from them. A version from before plans can't read a save that has either, and one from before second looks can't read a save that has a look.
+site/src/rules has the office, with no vars or views. Begin with case_file.stet, and then office.stet and term.stet. The claims below each of their types hold for every method, including one that's added later. steps.stet, comparison.stet and who_pays.stet have the rules for plans, and second_look.stet has what the page says about looks. site/src/session.stet has the term, site/src/planning.stet has the plans and compares them in a worker, and site/src/views draws both. site/src/saving.stet guards their saves. A save holds only the office's name, the week and your changes, so changing the rules changes how a saved term replays. Adopting and cancelling are among those changes, and the steps that were made follow from them. A version from before plans can't read a save that has either, and one from before second looks can't read a save that has a look.
 
 The page uses Stet's look, icons, data tables, dialogs, menus, tabs, toasts and tooltips, and extra/sortable for a plan's steps. It leaves out:
 

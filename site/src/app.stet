@@ -1,6 +1,8 @@
 import widgets/dialog
 import widgets/toasts
 import widgets/tooltips
+import ./planning
+import ./saving
 import ./session
 import ./views/advisor { Advisor }
 import ./views/briefing { Briefing }
@@ -13,9 +15,16 @@ import ./views/floor { Floor }
 import ./views/instructions { Instructions }
 import ./views/plans_panel { PlansPanel }
 import ./views/top_bar { TopBar }
+import ./views/unreadable { UnreadableSaves }
+
+// Nothing else writes to storage. The first two leave an unreadable save alone, and only the
+// notices about those lead to the third.
+claim never uses Storage.set except [session.keep, planning.change, saving.replace_unreadable]
+claim never uses saving.replace_unreadable except [UnreadableSaves]
 
 view Page() {
   <TopBar/>
+  <UnreadableSaves/>
   <main>
     if session.term.is_over() { <Ending/> } else { <Briefing/> }
     <Figures/>

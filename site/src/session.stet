@@ -12,8 +12,11 @@ import ./rules/steps { Attempt }
 import ./rules/whereabouts
 import ./rules/term { Move, Term }
 import ./rules/trays { Trays }
+import ./saving
 
-live saved = storage.slot("term", Save {}, on.outside_change: follow_other_tab())
+const save_key = "term"
+live saved = storage.slot(save_key, Save {}, on.outside_change: follow_other_tab())
+pub live is_save_unreadable = @saved.is_unreadable
 
 pub var term: Term = @saved.value.restore()
 pub var is_playing = false
@@ -75,7 +78,11 @@ pub fn make(move: Move) {
   keep()
 }
 
-fn keep() { @saved.set(Save.of(@term)) }
+fn keep() {
+  if saving.may_write(@saved, save_key) { @saved.set(Save.of(@term)) }
+}
+
+pub fn start_afresh() { saving.replace_unreadable(@saved, save_key, Save.of(@term)) }
 
 fn show(other: Save) {
   @is_playing = false
