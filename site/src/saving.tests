@@ -123,3 +123,103 @@ test "however a save came to be unreadable, no control replaces it, and the othe
     expect tab.is_visible("The surge") and is_first_of_february(tab)
   }
 }
+
+fn open_with_both_damaged() -> BrowserTab {
+  tab = open_tab("/")
+  tab.store(:local, "term", "not a term")
+  tab.store(:local, "plans", "not plans")
+  tab.reload()
+  expect notices(tab) == [term_notice, plans_notice]
+  tab
+}
+
+fn start_afresh_for(key: Str) -> Text { css("button[aria-describedby='unreadable-{key}']") }
+
+test "starting afresh replaces just the one save, even if nothing has been done on the page" {
+  set_time_limit(120s)
+  (key, other, notice) = each(("term", "plans", plans_notice), ("plans", "term", term_notice))
+  tab = open_with_both_damaged()
+  damaged = stored(tab, other)
+  tab.double_click(start_afresh_for(key))
+  expect notices(tab) == [notice] and stored(tab, other) == damaged
+  tab.reload()
+  expect notices(tab) == [notice]
+}
+
+test "starting afresh keeps what's on the page, and saving then goes on as usual" {
+  set_time_limit(120s)
+  tab = open_with_both_damaged()
+  write_named(tab, "Before")
+  run_months(tab, 1)
+  tab.press_in(start_afresh_for("term"), "enter")
+  expect tab.is_focused(css(".notices"))
+  tab.click("Start afresh")
+  expect is_first_of_february(tab) and is_first_of_february(open_tab("/"))
+
+  write_named(tab, "After")
+  tab.click("Careful")
+  tab.reload()
+  expect notices(tab).is_empty() and plan_names(tab) == ["Before", "After"]
+  expect is_first_of_february(tab) and tab.is_checked("Careful")
+}
+
+test "starting afresh with no room replaces nothing, loses nothing and says so" {
+  set_time_limit(120s)
+  tab = open_with_both_damaged()
+  write_named(tab, "New")
+  tab.set_storage_full(true)
+  tab.click(start_afresh_for("plans"))
+  expect tab.has_text(css(".toast"), "That couldn't be saved on this device")
+  expect stored(tab, "plans") == "not plans" and notices(tab) == [term_notice, plans_notice]
+
+  tab.set_storage_full(false)
+  tab.click(start_afresh_for("plans"))
+  tab.reload()
+  expect notices(tab) == [term_notice] and plan_names(tab) == ["New"]
+}
+
+test "two tabs both leave the saves alone, and then follow the one that starts afresh" {
+  set_time_limit(120s)
+  first = open_with_both_damaged()
+  second = open_tab("/")
+  write_named(first, "First's")
+  write_named(second, "Second's")
+  first.click("Careful")
+  for tab in [first, second] { tab.click("Play") }
+  wait(2s)
+  first.click("Pause")
+  expect (stored(first, "term"), stored(first, "plans")) == ("not a term", "not plans")
+
+  for key in ["plans", "term"] { first.click(start_afresh_for(key)) }
+  wait(2s)
+  expect notices(second).is_empty() and plan_names(second) == ["First's"]
+  expect second.is_checked("Careful")
+  expect second.texts(css("#weeks-left")) == first.texts(css("#weeks-left"))
+}
+
+test "an open page keeps what it has when the saves are damaged, and loads them once mended" {
+  set_time_limit(120s)
+  is_heard = each(true, false)
+  tab = open_with_both_saved()
+  saves = ["term", "plans"].map(key => (key, stored(tab, key)))
+  for (key, whole) in saves { tab.store(:local, key, cut_short(whole)) }
+  write_named(tab, "Unsaved")
+  run_months(tab, 1)
+  expect tab.is_visible("March 2027") and plan_names(tab) == ["Old", "Unsaved"]
+
+  // A tab that missed the mending still has its buttons, which mustn't replace what can be read.
+  for (key, whole) in saves {
+    tab.store(:local, key, whole, is_heard: is_heard)
+    if not is_heard { tab.click(start_afresh_for(key)) }
+    expect stored(tab, key) == whole
+  }
+
+  expect notices(tab).is_empty() and is_first_of_february(tab) and plan_names(tab) == ["Old"]
+}
+
+test "the notices fit a phone" {
+  set_time_limit(120s)
+  tab = open_with_both_damaged()
+  tab.resize(360, 740)
+  expect not tab.overflows_horizontally(css("html"))
+}
