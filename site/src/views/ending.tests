@@ -136,3 +136,17 @@ test "in any office and order of work, the ending gives the longest wait that an
   expect longest_waits(open_term(yours))
     == ["Term's longest wait {longest} weeks Left alone: {otherwise} weeks"]
 }
+
+test "a short last quarter isn't called shorter waits if people waited longer in all" {
+  set_time_limit(120s)
+  tab = open_tab("/")
+  tab.click("Rushed")
+  run_months(tab, 10)
+  tab.click("Timed together")
+  run_months(tab, 4)
+  tab.click("Careful")
+  run_months(tab, 10)
+  expect tab.texts(css(".ending dl div"))[0] == "Years waited, in all 1,617 Left alone: 1,547"
+  expect tab.has_text(css(".summary"), "waited 70 years more than")
+  expect tab.texts(css(".ending h2")) == ["The backlog is still feeding itself"]
+}
