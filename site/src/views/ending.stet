@@ -1,20 +1,8 @@
 // The account of a finished term, set against the same office left alone.
-import ../rules/targets { Target }
-import ../rules/term { Term }
+import ../rules/headline { Headline }
 import ../rules/totals { Total }
 import ../session
 import ./briefing { OfficeMenu, Targets }
-
-fn headline(yours: Term, alone: Term) -> Text {
-  met = Target.all.count(target => target.is_met(yours))
-  if met == Target.all.size { return "You broke the loop" }
-  is_much_shorter = Target.average_wait.figure(yours) < 0.8 * Target.average_wait.figure(alone)
-  if is_much_shorter {
-    "Shorter waits, and {met} of {Target.all.size} targets met"
-  } else {
-    "The backlog is still feeding itself"
-  }
-}
 
 fn comparison(yours: Int, alone: Int) -> Text {
   if yours == alone { return "about as long as" }
@@ -27,7 +15,7 @@ pub view Ending() {
 
   <section class="panel ending" aria-label="The end of your term" tabindex="-1" autofocus>
     <div>
-      <h2>{headline(session.term, session.left_alone)}</h2>
+      <h2>{Headline.of(session.term, session.left_alone).words()}</h2>
       <p class="summary">
         "Between them, {@yours.waits.people.with_commas()} people waited {comparison(Total.years_waited.of(@yours), Total.years_waited.of(@alone))} they would have in the office left alone. That counts the {@yours.waits.open.with_commas()} who are still waiting."
       </p>

@@ -1,0 +1,29 @@
+// How a finished term is summed up, against the same office left alone.
+import ./targets { Target }
+import ./term { Term }
+import ./totals { Total }
+
+pub type Headline = broke_the_loop | shorter_waits(targets_met: Int) | still_feeding_itself
+
+pub fn Headline.of(yours: Term, alone: Term) -> Headline {
+  // Waits are never called shorter unless people really spent less time waiting.
+  claim if result is :shorter_waits(_) { yours.totals().waits.total < alone.totals().waits.total }
+
+  // Nor if the years that are shown under the headline come out the same.
+  claim if result is :shorter_waits(_) {
+    Total.years_waited.of(yours.totals()) < Total.years_waited.of(alone.totals())
+  }
+
+  met = Target.all.count(target => target.is_met(yours))
+  if met == Target.all.size { return :broke_the_loop }
+  is_much_shorter = Target.average_wait.figure(yours) < 0.8 * Target.average_wait.figure(alone)
+  if is_much_shorter { :shorter_waits(met) } else { :still_feeding_itself }
+}
+
+pub fn Headline.words(self) -> Text {
+  match self {
+    :broke_the_loop => "You broke the loop"
+    :shorter_waits(met) => "Shorter waits, and {met} of {Target.all.size} targets met"
+    :still_feeding_itself => "The backlog is still feeding itself"
+  }
+}
