@@ -67,6 +67,7 @@ The proofs are about the office's rules. Two things that every rule below relies
 | A first refusal can have one second look, with up to three in a week. | During the term, a look can be booked just when the case has an unappealed first refusal, current evidence and no look yet, and the week has fewer than three. Taking one back drops just that one. Each booked look is made as the week is run, and no other is. For any refusal that can't have one, there's a reason. | That it's the right reason. The history and the notice. |
 | Every case that's moved up is on the list. | The list has every case that's moved up, whatever is on file. | That a case stays moved up until it's decided or the move is taken back. Who else is listed, the order and the count. |
 | Nothing replaces a save that can't be read until you say so. | Only three functions write to the browser's storage: one saves the term, one saves the plans, and one starts afresh. Only the notices lead to the third. | That the first two leave an unreadable save alone, and what the notices say. |
+| The ending says "Shorter waits" only if people waited less. | That headline needs less waiting in all than in the office left alone, both in weeks and in the years that are shown. "You broke the loop" comes just when every target is met. | That a term which earns "Shorter waits" gets it. |
 | A plan says who'd pay. | Those who lose and gain are counted as "Who pays" says above, so nobody who's left wrongly refused counts as gaining. If anyone loses, whoever loses most is named with their two waits. On a tie, that's the lowest case number. | |
 
 Timed requests are planned, and not promised. The post can be late, and while a tray is growing, the other pieces come too early.
@@ -109,6 +110,7 @@ On the same days, at least nine in ten of those who are told that their evidence
 ## What the brief left open
 
 - The running figures, and the two targets about waits, cover everyone who's still waiting, or was decided in the past 13 weeks. The totals at the end cover everyone who waited during the term, decided or not. So the term's longest wait, which is one of them, can be over 52 weeks when that target is met.
+- The ending's headline is "You broke the loop" if all three targets are met. Otherwise it's "Shorter waits" if the last quarter's average is under four fifths of that of the office left alone, and fewer years were waited in all, as shown. Otherwise it's "The backlog is still feeding itself".
 - There can be two appeals, and each needs current evidence.
 - A request counts from when it joins a tray. If it's still there when its case is decided, it's withdrawn and no longer counts.
 - A reviewer's mistakes go one way: a quicker pace refuses more people who qualify.

@@ -6,6 +6,8 @@ import ./totals { Total }
 pub type Headline = broke_the_loop | shorter_waits(targets_met: Int) | still_feeding_itself
 
 pub fn Headline.of(yours: Term, alone: Term) -> Headline {
+  claim (result is :broke_the_loop) == Target.all.all(target => target.is_met(yours))
+
   // Waits are never called shorter unless people really spent less time waiting.
   claim if result is :shorter_waits(_) { yours.totals().waits.total < alone.totals().waits.total }
 
@@ -17,7 +19,8 @@ pub fn Headline.of(yours: Term, alone: Term) -> Headline {
   met = Target.all.count(target => target.is_met(yours))
   if met == Target.all.size { return :broke_the_loop }
   is_much_shorter = Target.average_wait.figure(yours) < 0.8 * Target.average_wait.figure(alone)
-  if is_much_shorter { :shorter_waits(met) } else { :still_feeding_itself }
+  is_less_in_all = Total.years_waited.of(yours.totals()) < Total.years_waited.of(alone.totals())
+  if is_much_shorter and is_less_in_all { :shorter_waits(met) } else { :still_feeding_itself }
 }
 
 pub fn Headline.words(self) -> Text {
