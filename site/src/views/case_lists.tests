@@ -1,5 +1,5 @@
 import test_tabs { BrowserTab, css, open_tab, wait }
-import ../rules/samples { january }
+import ../rules/samples { january, with_looks }
 import ../rules/steps { Step }
 import ../rules/term { Move }
 import ./reading { figures, open_term, repeat_weeks, term_after }
@@ -209,4 +209,68 @@ test "Priya Thorne, who's moved up with nothing on file, is listed last" {
 
   tab.click("Move up case 1397")
   expect tab.is_visible("151–153 of 153") and counts(tab, 153)
+}
+
+fn search(tab: BrowserTab, words: Str) {
+  tab.type(css("input[type=search]"), words)
+  wait(1s)
+}
+
+fn status_of(tab: BrowserTab, name_and_id: Str) -> Text {
+  search(tab, name_and_id)
+  tab.texts(css("#cases tr:has(td) td:nth-child(2)")).join(" and ")
+}
+
+// The kinds of refusal that the status filter offers, each with how many cases it has.
+fn refusals(tab: BrowserTab) -> List<Text> {
+  search(tab, "")
+  tab.click("Filter by Status")
+  offered = tab.texts(css("#cases label", showing: "Refused"))
+  tab.press("escape")
+  offered
+}
+
+fn press_look_again(tab: BrowserTab, id: Int, name: Str) {
+  search(tab, "{name} {id}")
+  tab.click("Open case {id}, {name}")
+  tab.click("Look again")
+  tab.click("Close")
+}
+
+test "the list of all cases says which refusals can have a second look, and which have one booked" {
+  set_time_limit(120s)
+  tab = open_clearance_drive()
+  tab.click("All cases")
+  expect refusals(tab) == ["Refused 68", "Refused: can look again 12"]
+  for person in ["Kofi Vance 807", "Yusuf Quill 571"] { expect status_of(tab, person) == "Refused" }
+
+  press_look_again(tab, 883, "Luis Ito")
+  expect status_of(tab, "Luis Ito 883") == "Refused: look booked"
+  expect refusals(tab) == ["Refused 68", "Refused: can look again 11", "Refused: look booked 1"]
+  press_look_again(tab, 873, "Hugo Lund")
+  press_look_again(tab, 894, "Amir Lund")
+  expect refusals(tab) == ["Refused 77", "Refused: look booked 3"]
+
+  tab.click("Open case 155, Luis Zielinski")
+  tab.click("Run a week")
+  tab.click("Close")
+  expect refusals(tab)[1..] == ["Refused: can look again 8"]
+  expect status_of(tab, "Edith Petrov 1018") == "Refused: can look again"
+  for person in ["Amir Lund 894", "Callum Eze 876"] { expect status_of(tab, person) == "Refused" }
+}
+
+test "the search and the status filter each find the looks that can be booked, and those that are" {
+  set_time_limit(120s)
+  (status, count) = each(("Refused: can look again", 10), ("Refused: look booked", 2))
+  tab = open_term(with_looks([873, 883]))
+  tab.click("All cases")
+  search(tab, status)
+  found = all_rows(tab)
+  expect found.size == count and found.all(row => row.contains(status))
+
+  search(tab, "")
+  tab.click("Filter by Status")
+  tab.click(css("#cases label", showing: status))
+  tab.press("escape")
+  expect all_rows(tab) == found
 }
