@@ -1,7 +1,8 @@
 import test_tabs { BrowserTab, css, open_tab, wait }
 import ../rules/samples { january, with_looks }
+import ../rules/scenario { Scenario }
 import ../rules/steps { Step }
-import ../rules/term { Move }
+import ../rules/term { Move, Term }
 import ./reading { figures, open_term, repeat_weeks, term_after }
 
 with test_tabs
@@ -273,4 +274,42 @@ test "the search and the status filter each find the looks that can be booked, a
   tab.click(css("#cases label", showing: status))
   tab.press("escape")
   expect all_rows(tab) == found
+}
+
+// The rows that should mention a look, from every case that there has ever been, as far as their
+// status. It goes by the rules in README.md, and not by the office's own answer.
+fn rows_with_looks(played: Term) -> List<Text> {
+  booked = played.office.booked_looks
+  var rows = List<Text>()
+  for case in played.office.cases {
+    may_have_one = case.decisions.map(decision => decision.outcome) == [:refused]
+      and case.appeals.is_empty()
+      and case.looked_again is none
+      and case.needs.all(need => need.is_current(played.week()))
+    if booked.any(id => id == case.id) {
+      rows.push("{case.applicant.name} {case.id} Refused: look booked")
+    } else if may_have_one and booked.size < 3 and not played.is_over() {
+      rows.push("{case.applicant.name} {case.id} Refused: can look again")
+    }
+  }
+
+  rows
+}
+
+test "in any office, all through a term, the list marks just the looks that are or can be booked" {
+  set_time_limit(120s)
+  (weeks, looks) = each((1, 0), (20, 1), (40, 2), (60, 3), (103, 0), (104, 0))
+  var played = term_after(weeks, [:set_timing(:together), :set_pace(:rushed)], each(Scenario.all))
+  for id in 0..played.office.cases.size {
+    if played.office.booked_looks.size < looks { played.make(:set_look_booked(id, true)) }
+  }
+
+  expected = rows_with_looks(played)
+  expect expected.is_empty() == played.is_over()
+  tab = open_term(played)
+  tab.click("All cases")
+  search(tab, "look")
+  found = all_rows(tab)
+  expect found.size == expected.size
+  expect expected.all(start => found.any(row => row.starts_with(start)))
 }
