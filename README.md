@@ -15,7 +15,7 @@ It's a web page with no server, written in Stet. Stet's pages are experimental, 
 - Point at a chart to read another week, or tab to the charts and use the arrow keys.
 - Each dot is a person who's waiting. Pick one, or a name in the lists, to see their evidence over time.
 - The first list has the cases that are about to need everything again. **Move up** puts one first at every desk. Every case that's moved up is listed, whatever is on file, until it's next decided or you take the move back. It's counted only while it's still about to need everything again. One with nothing current shows no first expiry, and comes last.
-- **Look again**, on the page of someone who was just refused, has you check the refusal yourself. "All cases" finds them.
+- **Look again**, on the page of someone who was just refused, has you check the refusal yourself. In "All cases", a status reads "Refused: can look again" just when that page would let you book one, and "Refused: look booked" when one is booked. The search and the status filter find both.
 - **Write a plan** to try changes before you make them. Plans, under the charts, sets each beside carrying on, and says who'd pay.
 - The term and the plans are kept in your browser. You can undo this week's changes, or go back a month, which forgets the changes made since. The page asks first if going back, or starting again, would lose any.
 
@@ -64,7 +64,7 @@ The proofs are about the office's rules. Two things that every rule below relies
 | Timed requests are planned to land together, as soon as they can. | A case's requests are all planned to land in one week, when its other pieces will still be current. That allows for the work ahead in each tray, and for the post's usual time. When the office raises requests, it raises just those that are planned for that week. A closed case has no request left in a tray. | That it's the earliest week that would do. That the office raises requests every week. Which work counts as ahead. |
 | The comparison with the office left alone is fair. | The same people apply in the same weeks, with the same merits, whatever you do. | |
 | A booked step is made as its week is run, before that week's work. | Adopting books just the steps that aren't past, and cancelling drops just the one. Each booked step is tried once, in its week and in the order listed. An instruction then ends up in force, and a new pace applies to that week's reviews. A step that's skipped changes nothing. | That a step other than a change of pace comes before the week's work. That staff moves and recruits are made, which of them are skipped, and the warnings of that. |
-| A first refusal can have one second look, with up to three in a week. | During the term, a look can be booked just when the case has an unappealed first refusal, current evidence and no look yet, and the week has fewer than three. Taking one back drops just that one. Each booked look is made as the week is run, and no other is. For any refusal that can't have one, there's a reason. | That it's the right reason. The history and the notice. |
+| A first refusal can have one second look, with up to three in a week. | During the term, a look can be booked just when the case has an unappealed first refusal, current evidence and no look yet, and the week has fewer than three. Taking one back drops just that one. Each booked look is made as the week is run, and no other is. For any refusal that can't have one, there's a reason. | That it's the right reason. The history, the notice and the statuses in "All cases". |
 | Every case that's moved up is on the list. | The list has every case that's moved up, whatever is on file. | That a case stays moved up until it's decided or the move is taken back. Who else is listed, the order and the count. |
 | Nothing replaces a save that can't be read until you say so. | Only three functions write to the browser's storage: one saves the term, one saves the plans, and one starts afresh. Only the notices lead to the third. | That the first two leave an unreadable save alone, and what the notices say. |
 | The ending says "Shorter waits" only if people waited less. | That headline needs less waiting in all than in the office left alone, both in weeks and in the years that are shown. "You broke the loop" comes just when every target is met. | That a term which earns "Shorter waits" gets it. |

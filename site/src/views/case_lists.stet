@@ -109,9 +109,19 @@ view Warnings() {
 data CaseRow { id: Int, name: Text, status: Text, wait: Int, repeats: Int, appeals: Int }
 CaseRow is fields.Fields
 
+// It asks the term just what "Look again" does, so the two can't disagree.
+fn refusal(id: Int) -> Text {
+  if session.term.office.is_look_booked(id) { return "Refused: look booked" }
+  if session.term.allows(:set_look_booked(id, true)) {
+    "Refused: can look again"
+  } else {
+    "Refused"
+  }
+}
+
 fn case_row(case: Case) -> CaseRow {
   status = match case.standing_decision() {
-    some(decision) => if decision.outcome == :awarded { "Awarded" } else { "Refused" }
+    some(decision) => if decision.outcome == :awarded { "Awarded" } else { refusal(case.id) }
     none => "Open: {station_of(case, session.trays, session.week).label.lower_ascii()}"
   }
 

@@ -34,7 +34,7 @@ pub view Explanation() {
         </li>
         <li>
           <b>"Rushing."</b>
-          " A quick review refuses more people who qualify. Most of them appeal, and by then they may need fresh evidence. The rest go without. You can look again at up to {looks_a_week} refusals a week yourself, while their evidence is current. “All cases” finds them."
+          " A quick review refuses more people who qualify. Most of them appeal, and by then they may need fresh evidence. The rest go without. You can look again at up to {looks_a_week} refusals a week yourself, while their evidence is current. “All cases” finds them, as “Refused: can look again”."
         </li>
       </ul>
       <h3>"Whatever you do"</h3>
