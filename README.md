@@ -22,7 +22,7 @@ It's a web page with no server, written in Stet. Stet's pages are experimental, 
 ## A save that can't be read
 
 - The term and the plans are saved apart. If either can't be read, the page says which, and keeps the other. A first visit says nothing.
-- That save is left untouched until you press **Start afresh** for it. Until then the page works, and goes on saying that the term, or the plans, aren't being saved. A reload loses what wasn't.
+- That save is left untouched until you press **Start afresh** for it. Until then the page works, and goes on saying that the term, or the plans, aren't being saved. A reload loses whatever wasn't saved.
 - Starting afresh saves what's on the page there and then, and saving goes on as usual. If the browser has no room for it, the page says so, and nothing is replaced.
 - If a save becomes unreadable while the page is open, what's on the page stays. If it becomes readable, as when another tab starts afresh, the page loads it in place of what wasn't saved.
 
@@ -44,7 +44,7 @@ It's a web page with no server, written in Stet. Stet's pages are experimental, 
 
 ## The rules, and what's proved
 
-The proofs are about the office's rules. Two things that every rule below relies on are only tested:
+The proofs are about the office's rules, but for one about saves. Two things that every rule below relies on are only tested:
 
 - **The page:** that its buttons do what they say, and that it shows the right figures, and never old ones. Stet 56 can also build correct code wrongly for a page, which no proof would notice. One such fault is known, and the code avoids it.
 - **Replaying your changes:** a reload, Undo, going back and the plans' figures all begin by rebuilding the term from its saved changes. That this gives the same term isn't proved.
@@ -66,7 +66,7 @@ The proofs are about the office's rules. Two things that every rule below relies
 | A booked step is made as its week is run, before that week's work. | Adopting books just the steps that aren't past, and cancelling drops just the one. Each booked step is tried once, in its week and in the order listed. An instruction then ends up in force, and a new pace applies to that week's reviews. A step that's skipped changes nothing. | That a step other than a change of pace comes before the week's work. That staff moves and recruits are made, which of them are skipped, and the warnings of that. |
 | A first refusal can have one second look, with up to three in a week. | During the term, a look can be booked just when the case has an unappealed first refusal, current evidence and no look yet, and the week has fewer than three. Taking one back drops just that one. Each booked look is made as the week is run, and no other is. For any refusal that can't have one, there's a reason. | That it's the right reason. The history, the notice and the statuses in "All cases". |
 | Every case that's moved up is on the list. | The list has every case that's moved up, whatever is on file. | That a case stays moved up until it's decided or the move is taken back. Who else is listed, the order and the count. |
-| Nothing replaces a save that can't be read until you say so. | Only three functions write to the browser's storage: one saves the term, one saves the plans, and one starts afresh. Only the notices lead to the third. | That the first two leave an unreadable save alone, and what the notices say. |
+| Nothing replaces a save that can't be read until you say so. | Only three of the page's functions write to the browser's storage: one saves the term, one saves the plans, and one starts afresh. Only the notices lead to the third. | That the first two leave an unreadable save alone, and what the notices say. |
 | The ending says "Shorter waits" only if people waited less. | That headline needs less waiting in all than in the office left alone, both in weeks and in the years that are shown. "You broke the loop" comes just when every target is met. | That a term which earns "Shorter waits" gets it. |
 | A plan says who'd pay. | Those who lose and gain are counted as "Who pays" says above, so nobody who's left wrongly refused counts as gaining. If anyone loses, whoever loses most is named with their two waits. On a tie, that's the lowest case number. | |
 
@@ -74,7 +74,7 @@ Timed requests are planned, and not promised. The post can be late, and while a 
 
 The proofs don't rule out a panic or an endless loop. They assume that the code that they're about finishes, and that includes the random draws of who applies and appeals. A few things are checked at run time, and panic if they fail: that only a ready case is put up for decision, that only evidence that was asked for comes, that only an open case is asked for any, that only a refusal is appealed, and that two futures being compared have as many people.
 
-Everything else is only tested: the counts of repeated requests, overturned decisions and people left wrongly refused, staffing, advice, saving and the forecasts. audit.tests checks each week's work, post, second looks and appeals against a slow model, under all 32 sets of instructions and under random changes.
+Everything else is only tested: the counts of repeated requests, overturned decisions and people left wrongly refused, staffing, advice, the rest of saving and the forecasts. audit.tests checks each week's work, post, second looks and appeals against a slow model, under all 32 sets of instructions and under random changes.
 
 ## How far to trust the list of warnings
 

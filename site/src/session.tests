@@ -133,7 +133,7 @@ test "two tabs that are both playing end up in the same week" {
   expect second.texts(css("#weeks-left")) == first.texts(css("#weeks-left"))
 }
 
-test "a save that can't be read gives a fresh start" {
+test "a save that can't be read opens the page on the first day" {
   tab = open_tab("/")
   run_months(tab, 1)
   tab.store(:local, "term", "not a term")
