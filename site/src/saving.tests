@@ -20,6 +20,21 @@ fn plan_names(tab: BrowserTab) -> List<Text> { tab.texts(css(".plan h3")) }
 
 fn is_first_of_february(tab: BrowserTab) -> Bool { tab.is_visible("100 weeks left") }
 
+test "the term and the plans are saved as just this text, which other versions read too" {
+  set_time_limit(120s)
+  tab = open_tab("/")
+  write_plan(tab, "Order", [("1 Mar 2027", "Work first on: Nearest expiry")])
+  expect tab.is_visible("About to need everything again (153)")
+  tab.click("Adopt Order")
+  expect tab.is_visible("About to need everything again (82)")
+  expect tab.texts(css("#cases .about"))[0].ends_with("The list allows for the booked steps.")
+  tab.click("Careful")
+  expect stored(tab, "term")
+    == `{"scenario":"paper_chase","week":78,"log":[{"week":78,"move":{"adopt":[{"week":86,"adjustment":{"set_order":"nearest_expiry"}}]}},{"week":78,"move":{"set_pace":"careful"}}]}`
+  expect stored(tab, "plans")
+    == `{"written":[{"id":0,"scenario":"paper_chase","name":"Order","steps":[{"week":86,"adjustment":{"set_order":"nearest_expiry"}}]}],"next_id":1}`
+}
+
 // A month into the paper chase, with one plan.
 fn open_with_both_saved() -> BrowserTab {
   tab = open_tab("/")

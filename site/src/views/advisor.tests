@@ -1,6 +1,6 @@
 import test_tabs { css, open_tab }
 import ../rules/samples { train }
-import ./reading { open_with_plans, run_months }
+import ./reading { change_office, open_with_plans, run_months }
 
 with test_tabs
 
@@ -18,6 +18,28 @@ test "the console's suggestions lead from the timing to the order of work to the
   tab.click("Train a recruit there")
   expect tab.count(css("[data-desk=assessments] .training")) == 1
   expect tab.count(css("aside button")) == 0
+}
+
+test "in the surge, the console has recruits trained for the rise, and then has nothing to suggest" {
+  tab = open_tab("/")
+  change_office(tab, "The surge")
+  expect tab.texts(css("aside p")) == [
+    "Applications will soon rise to 19 a week, and a recruit takes 16 weeks to train. The decisions desk would be the furthest behind.",
+  ]
+  tab.click("Train a recruit there")
+  expect tab.has_text(css("aside"), "The assessments desk would be the furthest behind.")
+  for _ in 0..2 { tab.click("Train a recruit there") }
+  expect tab.texts(css("aside p"))
+    == ["Every tray is short. Let time run, and watch for one that grows."]
+  expect tab.count(css("aside button")) == 0
+}
+
+test "in the clearance drive, the console counts the appeals and suggests slowing down" {
+  tab = open_tab("/")
+  change_office(tab, "The clearance drive")
+  expect tab.texts(css("aside p"))
+    == ["67 refusals came back as appeals in the past quarter. Each is a case to be done again."]
+  expect tab.texts(css("aside button")) == ["Slow to a steady pace"]
 }
 
 test "a double click takes one suggestion" {

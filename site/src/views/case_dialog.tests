@@ -1,6 +1,6 @@
 import test_tabs { BrowserTab, css, open_tab, wait }
 import ../rules/samples { march, with_looks }
-import ./reading { expected_figures, figures, open_term, run_months, term_after }
+import ./reading { change_office, expected_figures, figures, open_term, run_months, term_after }
 
 with test_tabs
 
@@ -83,6 +83,49 @@ fn outcome(tab: BrowserTab) -> Text { tab.texts(css(".facts dd"))[2] }
 fn after_applying(tab: BrowserTab) -> List<Text> { tab.texts(css(".history li:not(:first-child)")) }
 
 fn says(tab: BrowserTab, words: Str) -> Bool { tab.has_text(css("#second-look"), words) }
+
+test "a case that was refused three times is shown as it stood, with each appeal in its history" {
+  set_time_limit(120s)
+  tab = open_term(with_looks([]))
+  open_case(tab, 155, "Luis Zielinski")
+  expect tab.texts(css(".label small")) == List.filled(5, "Current when decided")
+  history = after_applying(tab)
+  expect history[history.size - 3..] == [
+    "11 May 2026 Refused on appeal",
+    "29 Jun 2026 Appealed",
+    "30 Nov 2026 Refused on final appeal",
+  ]
+}
+
+test "a new case has every piece in the tray, and nothing to lose yet" {
+  set_time_limit(120s)
+  tab = open_tab("/")
+  open_case(tab, 1397, "Priya Thorne")
+  expect tab.texts(css(".label small")) == List.filled(5, "In the tray")
+  expect tab.texts(css(".forecast")) == ["There's nothing current on file yet."]
+}
+
+test "a case that's forecast to lose only some of its evidence says which" {
+  set_time_limit(120s)
+  tab = open_tab("/")
+  change_office(tab, "The surge")
+  tab.click("Newest case")
+  run_months(tab, 3)
+  expect tab.has_text(css(".note"), "Week of 5 Apr 2027.")
+  open_case(tab, 772, "Una Finch")
+  expect tab.texts(css(".facts dd"))[2] == "24 May 2027"
+  expect tab.texts(css(".forecast"))
+    == ["If nothing changes, 1 of 4 on file will expire before the decision: doctor's report."]
+}
+
+test "once the term is over, a refusal can't have a look, and no week can be run" {
+  set_time_limit(120s)
+  tab = open_term(term_after(104, [:set_timing(:together)]))
+  open_case(tab, 2608, "Priya Okoro")
+  expect tab.texts(css("#cases tr:has([aria-label^='Open case 2608,']) td"))[1] == "Refused"
+  expect says(tab, "You can't look again at this refusal: your term is over.")
+  expect tab.is_disabled("Look again") and tab.is_disabled("Run a week")
+}
 
 test "a look awards Luis Ito once the week is run, and he never appeals" {
   set_time_limit(120s)

@@ -76,6 +76,26 @@ test "a term that misses its targets still gets credit for shorter waits" {
   expect tab.is_visible("Shorter waits, and 1 of 3 targets met")
 }
 
+test "a term with no changes ends just as the office left alone does" {
+  set_time_limit(120s)
+  tab = open_term(term_after(104, scenario: :surge))
+  expect tab.texts(css(".summary")) == [
+    "Between them, 1,752 people waited about as long as they would have in the office left alone. That counts the 789 who are still waiting.",
+  ]
+  totals: List<Text> = ["769", "3,061", "55", "23", "86 weeks"]
+  expect tab.texts(css(".ending .yours")) == totals
+  expect tab.texts(css(".ending .alone")) == totals.map(text => "Left alone: {text}")
+  expect tab.count(css(".caveat")) == 0
+}
+
+test "the ending says when the office left alone closes far fewer cases" {
+  set_time_limit(120s)
+  tab = open_term(term_after(104, [:set_timing(:together)]))
+  expect tab.texts(css(".caveat")) == [
+    "Left alone, the office closes 948 cases to your 1,620, so it has fewer decisions to get wrong.",
+  ]
+}
+
 // The ending's total of the longest wait, with its label, and that of the office left alone.
 fn longest_waits(tab: BrowserTab) -> List<Text> {
   tab.texts(css(".ending dl div", showing: "longest wait"))

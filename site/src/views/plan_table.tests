@@ -49,6 +49,15 @@ test "each plan shows its figures and who pays, against whatever is booked" {
   ]
 }
 
+test "a plan with no steps ends as Carry on does, and can't be adopted" {
+  set_time_limit(240s)
+  tab = open_tab("/")
+  write_plan(tab, "Empty", [])
+  expect settled_rows(tab) == [left_alone, "Empty 52.8 161 32* 1,013 1,547 4,892 31 0 0"]
+  expect tab.texts(css(".plan p")) == ["Nobody loses.", "It has no steps."]
+  expect tab.attribute("Adopt Empty", "aria-disabled") == "true"
+}
+
 // The same seven figures, from the page's account of the finished term.
 fn ending(tab: BrowserTab) -> Text {
   (tab.texts(css(".targets b")) + [figures(tab)[2]] + tab.texts(css(".ending .yours"))[..3]).join(
