@@ -1,6 +1,7 @@
 import json
 import test_tabs { BrowserTab, css, open_tab, wait }
-import ./views/reading { add_staff, expected_figures, figures, open_term, run_months, term_after }
+import ./rules/samples { term_after }
+import ./views/reading { add_staff, expected_figures, figures, open_term, run_months }
 
 with test_tabs
 

@@ -1,3 +1,4 @@
+import ./samples { term_after }
 import ./calendar { last_week, next_month }
 import ./outlook
 import ./policy { Order }
@@ -35,10 +36,8 @@ fn work_to_come(played: Term, desk: Desk) -> Int {
 }
 
 test "in any week, the staff that are suggested for a desk let it do more by the end" {
-  var played = Term(each(Scenario.all)), suggested = 0
-  played.make(:set_timing(:together))
-  played.make(:set_order(each(Order.all)))
-  played.make(:set_pace(:steady))
+  moves: List<Move> = [:set_timing(:together), :set_order(each(Order.all)), :set_pace(:steady)]
+  var played = term_after(0, moves, each(Scenario.all)), suggested = 0
   while not played.is_over() {
     if advise(played, 0).suggestion?.move is some(move)
         and move is :recruit(desk) | :transfer(_, desk) {
@@ -55,10 +54,7 @@ test "in any week, the staff that are suggested for a desk let it do more by the
 }
 
 test "a recruit isn't suggested when the term will end before their training does" {
-  var played = Term(:paper_chase)
-  played.make(:set_timing(:together))
-  played.make(:set_order(:nearest_expiry))
-  played.run_until(last_week - 12)
+  played = term_after(104 - 12, [:set_timing(:together), :set_order(:nearest_expiry)])
   expect advice_for(played).suggestion?.move is not some(:recruit(_))
 }
 

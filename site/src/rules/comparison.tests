@@ -1,12 +1,11 @@
-import ./samples { february, newest, overreach, train }
+import ./samples { Sketch, dated, newest, overreach, term_after, train }
 import ./save { Save }
 import ./scenario { Scenario }
-import ./steps { Adjustment }
 import ./term { Move }
 import ./totals { Total }
 import ./who_pays { Loser }
 
-// The seven figures, in the ticket's order.
+// The seven figures, in the order of the columns in the page's table of plans.
 fn figures(future: Future) -> Text {
   totals = [Total.years_waited, :repeats, :overturned].map(total => total.of(future.totals))
   (
@@ -18,12 +17,6 @@ fn figures(future: Future) -> Text {
 fn targets_met(future: Future) -> List<Bool> { future.scores.map(score => score.is_met) }
 
 fn lose_and_gain(trial: Trial) -> (Int, Int) { (trial.who_pays.lose, trial.who_pays.gain) }
-
-fn adopted_train() -> Term {
-  var played = Term(:paper_chase)
-  played.make(:adopt(train))
-  played
-}
 
 test "on the first day, each plan has its figures, and its own losers and gainers" {
   compared = Comparison(Term(:paper_chase), [train, newest])
@@ -47,7 +40,7 @@ test "on the first day, each plan has its figures, and its own losers and gainer
 }
 
 test "a plan runs in place of the booked steps, and is set against them" {
-  compared = Comparison(adopted_train(), [train, newest])
+  compared = Comparison(term_after(0, [:adopt(train)]), [train, newest])
   [trained, reordered] = compared.trials else panic("there are two")
   expect compared.carry_on == trained.future and lose_and_gain(trained) == (0, 0)
   expect figures(reordered.future) == "57.2 161 45 394 1,078 2,462 104"
@@ -62,16 +55,13 @@ test "a plan runs in place of the booked steps, and is set against them" {
 }
 
 test "a plan's past steps are left out" {
-  var played = Term(:paper_chase)
-  played.run_until(february)
-  trial = Comparison(played, [train]).trials[0]
+  trial = Comparison(term_after(4), [train]).trials[0]
   expect figures(trial.future) == "10.1 74 54 170 855 1,479 132"
     and lose_and_gain(trial) == (233, 1168)
 }
 
 fn carry_on_after(moves: [Move]) -> Text {
-  var played = adopted_train()
-  played.run_until(february)
+  var played = term_after(4, [:adopt(train)])
   for move in moves { played.make(move) }
   figures(Comparison(played, []).carry_on)
 }
@@ -88,12 +78,6 @@ test "a plan goes on without the steps that are skipped" {
     and targets_met(future) == [true, true, true]
 }
 
-type Sketch = List<(u8, Adjustment)> where it.size <= 12
-
-fn dated(sketch: Sketch) -> List<Step> {
-  sketch.map(((n, adjustment)) => Step { week: last_week - 1 - Int(n) % 20, adjustment })
-}
-
 test "an adopted plan ends as it showed, whatever was booked and however it's run or reloaded" (
   scenario: Scenario,
   booked: Sketch,
@@ -101,11 +85,11 @@ test "an adopted plan ends as it showed, whatever was booked and however it's ru
   stride: u8,
 ) {
   set_time_limit(120s)
-  var played = Term(scenario)
-  played.make(:adopt(dated(booked)))
-  played.run_until(last_week - 16)
-  shown = Comparison(played, [dated(planned)]).trials[0].future
-  played.make(:adopt(dated(planned)))
+  last_weeks = List.filled_by(20, n => last_week - 1 - n)
+  var played = term_after(104 - 16, [:adopt(dated(booked, last_weeks))], scenario)
+  steps = dated(planned, last_weeks)
+  shown = Comparison(played, [steps]).trials[0].future
+  played.make(:adopt(steps))
   played.run_until(played.week() + Int(stride) % 16)
   played = Save.of(played).restore()
   while not played.is_over() { played.run_until(played.week() + 1 + Int(stride) % 5) }

@@ -1,9 +1,10 @@
 import ./calendar { handover }
 import ./office { Office }
-import ./policy { Order, Policy }
-import ./samples { deliver, deliver_all, march, new_case, train, with_looks }
+import ./policy { Order }
+import ./samples {
+  deliver, deliver_all, march, new_case, one_person_trays, term_after, train, with_looks,
+}
 import ./scenario { Scenario }
-import ./staff { Headcount, Staff }
 import ./world { World }
 
 const now = 20
@@ -17,11 +18,6 @@ fn waiting_behind(others: Int) -> List<Case> {
   deliver(edit cases[others], 1, 6)
   deliver(edit cases[others], 2, 8)
   cases
-}
-
-fn trays_for(cases: [Case]) -> Trays {
-  staff = Staff(Headcount { requests: 1, assessments: 1, decisions: 1, appeals: 1 })
-  Trays(cases, staff, Policy {}, now)
 }
 
 // A forecast in which nobody is decided.
@@ -47,30 +43,31 @@ test "a piece is lost if it expires by the week of the decision" {
 
 test "a case that's next in line loses nothing" {
   cases = waiting_behind(2)
-  expect estimate(cases[2], :at_once, trays_for(cases), now)
+  expect estimate(cases[2], :at_once, one_person_trays(cases, now), now)
     == Outlook { decision_week: 21, held: 3, lost: [] }
 }
 
 test "one week more in the tray sets off one expiry after another" {
   cases = waiting_behind(3)
-  outlook = estimate(cases[3], :at_once, trays_for(cases), now)
+  outlook = estimate(cases[3], :at_once, one_person_trays(cases, now), now)
   expect outlook == Outlook { decision_week: 32, held: 3, lost: [:income, :residence, :doctor] }
 
-  [pick] = picks(cases, standstill(cases), :at_once, trays_for(cases)) else panic("there's one")
+  [pick] = picks(cases, standstill(cases), :at_once, one_person_trays(cases, now))
+    else panic("there's one")
   expect (pick.id, pick.first_expiry, pick.pieces_kept()) == (3, 22, 3)
 }
 
 test "timed requests stop at the first expiry" {
   cases = waiting_behind(3)
-  expect estimate(cases[3], :together, trays_for(cases), now).lost == [:income]
+  expect estimate(cases[3], :together, one_person_trays(cases, now), now).lost == [:income]
 }
 
 test "a case that's moved up stays on the list" {
   var cases = waiting_behind(0)
   forecast = decided_in(21, cases)
-  expect picks(cases, forecast, :at_once, trays_for(cases)).is_empty()
+  expect picks(cases, forecast, :at_once, one_person_trays(cases, now)).is_empty()
   cases[0].set_moved_up(true)
-  expect picks(cases, forecast, :at_once, trays_for(cases)).map(pick => pick.id) == [0]
+  expect picks(cases, forecast, :at_once, one_person_trays(cases, now)).map(pick => pick.id) == [0]
 }
 
 fn warnings_in(term: Term) -> List<Int> { warnings(term.office.cases, Forecast(term)) }
@@ -119,9 +116,7 @@ test "nine in ten of the cases picked out do lose everything, and nine in ten th
 }
 
 test "the warnings allow for booked steps, and nine in ten still come true" {
-  var term = Term(:paper_chase)
-  term.make(:adopt(train))
-  (picked, right, doomed) = score(term)
+  (picked, right, doomed) = score(term_after(0, [:adopt(train)]))
   expect picked == 93 and right * 10 >= picked * 9 and right * 10 >= doomed * 9
 }
 
@@ -139,26 +134,17 @@ test "a step that's booked for a later month changes the forecast from that week
 
 test "the forecast allows for booked looks, whose appeals no longer hold others up" {
   term = with_looks([883, 989, 1018], week: handover + 1)
-  (before, after) = (Forecast(with_looks([], week: handover + 1)), Forecast(term))
+  (before, after) = (Forecast(term_after(1, scenario: :clearance_drive)), Forecast(term))
   expect before.later[883].appeals.size == 1 and after.later[883].appeals.is_empty()
   behind = term.office.cases[364]
   expect [before, after].map(forecast => forecast.outlook(behind).decision_week) == [95, 94]
-}
-
-// An office some weeks after it was given these instructions, on the first day.
-fn instructed(scenario: Scenario, timing: Timing, order: Order, weeks: Int) -> Term {
-  var term = Term(scenario)
-  term.make(:set_timing(timing))
-  term.make(:set_order(order))
-  term.run_until(handover + weeks)
-  term
 }
 
 // Each of the three offices, every 13 weeks through the term.
 fn sample_days(timing: Timing, order: Order) -> List<Term> {
   var days = List<Term>()
   for scenario in Scenario.all {
-    var term = instructed(scenario, timing, order, 0)
+    var term = term_after(0, [:set_timing(timing), :set_order(order)], scenario)
     while not term.is_over() {
       days.push(term)
       term.run_until(term.week() + 13)
@@ -215,7 +201,7 @@ test total_score {
 }
 
 fn score_on(scenario: Scenario, timing: Timing, order: Order, weeks: Int) -> (Int, Int, Int) {
-  score(instructed(scenario, timing, order, weeks))
+  score(term_after(weeks, [:set_timing(timing), :set_order(order)], scenario))
 }
 
 test score_on {
@@ -234,7 +220,7 @@ test "cases are picked out when it's work that's still to come that will hold th
 }
 
 test "whoever has been moved up, the warnings agree with what each case's page says" {
-  var term = instructed(:paper_chase, each(Timing.all), each(Order.all), 13)
+  var term = term_after(13, [:set_timing(each(Timing.all)), :set_order(each(Order.all))])
   for id in 0..term.office.cases.size by each(2, 7) { term.make(:set_moved_up(id, true)) }
   (today, forecast) = (term.week(), Forecast(term))
   at_risk = term.office.cases.filter(
@@ -301,7 +287,8 @@ test "if the post is on time, moving up a case saves the evidence that the warni
 }
 
 test "the list has just those who are warned of or moved up, and those with nothing current last" {
-  var term = instructed(each(Scenario.all), each(Timing.all), :first_in, 0)
+  var term =
+    term_after(0, [:set_timing(each(Timing.all)), :set_order(:first_in)], each(Scenario.all))
   moved = term.office.cases.filter(case => case.is_open() and case.id % 5 == 0)
   for case in moved { term.make(:set_moved_up(case.id, true)) }
   for weeks in [0, 4, 13] {

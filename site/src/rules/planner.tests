@@ -1,19 +1,15 @@
-import ./policy { Policy }
-import ./samples { deliver, new_case }
-import ./staff { Headcount, Staff }
+import ./samples { deliver, new_case, one_person_trays }
 
 const now = 20
 const income = 0
 const doctor = 2
 const assessment = 3
 
-// Other people's requests for one piece, in an office that gets through 14 requests and 3
-// assessments a week.
+// Other people's requests for one piece.
 fn queue_of(size: Int, need: Size) -> Trays {
   var others = List.filled_by(size, id => new_case(id))
   for edit other in others { other.raise_request(need, now - 5) }
-  staff = Staff(Headcount { requests: 1, assessments: 1, decisions: 1, appeals: 1 })
-  Trays(others, staff, Policy {}, now)
+  one_person_trays(others, now)
 }
 
 fn weeks_from_now(case: Case, trays: Trays) -> List<Int?> {

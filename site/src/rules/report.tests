@@ -1,16 +1,9 @@
-import ./samples { deliver, deliver_all, new_case, refused_case }
-
-fn decided(applied: Int, week: Int, clarity: u8 = 99) -> Case {
-  var case = new_case(applied: applied, clarity: clarity)
-  deliver_all(edit case, week)
-  _ = case.decide(week, :rushed)
-  case
-}
+import ./samples { decided_case, deliver, deliver_all, new_case, refused_case }
 
 // It's refused in week 20, appeals in week 31, gives its income statement again and wins in
 // week 34.
 fn overturned_case() -> Case {
-  var case = decided(applied: 4, week: 20, clarity: 10)
+  var case = decided_case(20, applied: 4, clarity: 10)
   case.appeal(31)
   deliver(edit case, 0, 33)
   _ = case.decide(34, :rushed)
@@ -20,8 +13,8 @@ fn overturned_case() -> Case {
 test "the waits take in an open case, however old, and leave out one that closed long ago" {
   cases = [
     new_case(applied: 1),
-    decided(applied: 2, week: 29),
-    decided(applied: 22, week: 30),
+    decided_case(29, applied: 2),
+    decided_case(30, applied: 22),
     overturned_case(),
   ]
   found = waits(cases, 30, 43)
@@ -34,7 +27,7 @@ test "repeats, appeals and refusals are counted in the weeks that they fall in" 
   deliver(edit chasing, 0, 5)
   chasing.raise_request(0, 35)
   chasing.raise_request(1, 35)
-  cases = [chasing, overturned_case(), decided(applied: 9, week: 32, clarity: 0)]
+  cases = [chasing, overturned_case(), decided_case(32, applied: 9, clarity: 0)]
 
   recent = Report(cases, 30, 43)
   expect (recent.requests, recent.repeats) == (7, 2)

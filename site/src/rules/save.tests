@@ -1,6 +1,6 @@
 import ./calendar { next_month }
 import ./report { Report, Waits }
-import ./samples { april, february, march, newest, train, with_looks }
+import ./samples { march, newest, term_after, train, with_looks }
 
 // A month of work, with a move of every kind on its first day and one more on its last.
 fn busy_month() -> (Term, Term) {
@@ -29,9 +29,7 @@ test "going back a month keeps the moves that were made as it began" {
 }
 
 test "going back a month books again the steps made since, and loses no change" {
-  var played = Term(:paper_chase)
-  played.make(:adopt(train))
-  played.run_until(april)
+  played = term_after(13, [:adopt(train)])
   earlier = Save.of(played).a_month_earlier() else panic("months have passed")
   expect played.booked.is_empty() and Save.of(played).moves_missing_from(earlier) == 0
   restored = earlier.restore()
@@ -39,9 +37,7 @@ test "going back a month books again the steps made since, and loses no change" 
 }
 
 test "going back past an adoption and a cancellation loses two changes, and books what they replaced" {
-  var played = Term(:paper_chase)
-  played.make(:adopt(train))
-  played.run_until(february + 1)
+  var played = term_after(5, [:adopt(train)])
   played.make(:cancel(0))
   played.make(:adopt(newest))
   played.run_until(march)

@@ -1,17 +1,13 @@
 import ./calendar { last_week }
 import ./comparison { Comparison, run_out }
-import ./samples { february, january, march, newest, with_looks }
+import ./samples { february, january, march, newest, term_after, with_looks }
 import ./timeline { history }
 
-fn at_week(take term: Term, week: Int) -> Term {
-  term.run_until(week)
-  term
-}
-
 test "a look awards Luis Ito as the week is run, and his appeal never comes" {
-  (booked, alone) = (with_looks([883]), with_looks([]))
-  expect booked.office.cases == alone.office.cases
-  (looked, unlooked) = (at_week(booked, march), at_week(alone, march))
+  var looked = with_looks([883])
+  expect looked.office.cases == Term(:clearance_drive).office.cases
+  looked.run_until(march)
+  unlooked = term_after(8, scenario: :clearance_drive)
   expect history(looked.office.cases[883])[1..]
     == [(january - 1, "Refused after a rushed review"), (january, "Awarded on a second look")]
   expect unlooked.office.cases[883].appeals == [february + 1]
@@ -19,9 +15,11 @@ test "a look awards Luis Ito as the week is run, and his appeal never comes" {
 }
 
 test "a look that doesn't find for Callum Eze changes no figure, and he appeals as he would have" {
-  expect at_week(with_looks([876]), january + 1).office.cases[876].wait(january + 1) == 19
-  ended = run_out(with_looks([876]))
-  expect ended.readings == run_out(with_looks([])).readings
+  var looked = with_looks([876])
+  looked.run_until(january + 1)
+  expect looked.office.cases[876].wait(january + 1) == 19
+  ended = run_out(looked)
+  expect ended.readings == term_after(104, scenario: :clearance_drive).readings
   expect ended.office.cases[876].appeals[0] == february
 }
 
@@ -32,7 +30,8 @@ test "three looks fill a week, and a case only ever gets one" {
   expect term.allows(:set_look_booked(1018, true))
   term.make(:set_look_booked(883, true))
   term.run_until(january + 1)
-  (now, otherwise) = (term.reading(january + 1), run_out(with_looks([])).reading(january + 1))
+  now = term.reading(january + 1)
+  otherwise = term_after(1, scenario: :clearance_drive).reading(january + 1)
   expect (now.overturned, now.waits.open, otherwise.waits.open) == (30, 335, 336)
   expect now.appeals == otherwise.appeals - 1
   expect term.allows(:set_look_booked(1018, true)) and not term.allows(:set_look_booked(894, true))
@@ -49,7 +48,7 @@ test "no look is booked twice, or after an appeal, an award or an expiry, or for
 test "the plans' figures allow for booked looks, and the term ends as they said" {
   set_time_limit(120s)
   booked = with_looks([1008, 1010, 1133], week: march)
-  before = Comparison(with_looks([], week: march), []).carry_on.totals
+  before = Comparison(term_after(8, scenario: :clearance_drive), []).carry_on.totals
   compared = Comparison(booked, [newest])
   after = compared.carry_on.totals
   expect [before, after].map(totals => (totals.wrongly_refused, totals.overturned))
@@ -90,8 +89,9 @@ test "an expiry is the reason even in a full week, and the first piece to go is 
 }
 
 fn notice_for(ids: [Int]) -> Text {
-  cases = at_week(with_looks(ids), january + 1).office.cases
-  notice(ids.map(id => cases[id]), january)
+  var looked = with_looks(ids)
+  looked.run_until(january + 1)
+  notice(ids.map(id => looked.office.cases[id]), january)
 }
 
 test notice_for {

@@ -1,17 +1,12 @@
-import ./samples { april, february, january, march, newest, overreach, train }
-import ./scenario { Scenario }
-import ./term { Move, Term }
-
-fn adopted(steps: [Step], scenario: Scenario = :paper_chase) -> Term {
-  var played = Term(scenario)
-  played.make(:adopt(copy steps))
-  played
+import ./samples {
+  Sketch, april, dated, february, january, march, newest, overreach, term_after, train,
 }
+import ./term { Move, Term }
 
 fn obstacles(played: Term) -> List<Obstacle?> { played.attempts.map(attempt => attempt.obstacle) }
 
 test "a step is made as its week is run, and not when it's booked or its week begins" {
-  var played = adopted(train)
+  var played = term_after(0, [:adopt(train)])
   expect played.booked == train and played.office == Term(:paper_chase).office
   played.run_until(march)
   expect played.booked == train[2..] and played.office.policy == Policy { timing: :together }
@@ -21,17 +16,16 @@ test "a step is made as its week is run, and not when it's booked or its week be
 }
 
 test "a week's steps come after its changes by hand, in the order listed" {
-  var played = adopted([
+  steps: List<Step> = [
     Step { week: january, adjustment: :set_pace(:rushed) },
     Step { week: january, adjustment: :set_pace(:careful) },
-  ])
-  played.make(:set_pace(:rushed))
-  played.run_until(january + 1)
+  ]
+  played = term_after(1, [:adopt(steps), :set_pace(:rushed)])
   expect played.office.policy.pace == :careful and obstacles(played) == [:changes_nothing, none]
 }
 
 test "a step that can't be made is skipped, and those after it go on" {
-  var played = adopted(overreach, :surge)
+  var played = term_after(0, [:adopt(overreach)], :surge)
   foreseen = played.foresee(played.booked)
   played.run_until(april)
   expect obstacles(played) == [:nobody_to_spare(:appeals), none, none, none, :no_recruit_left]
@@ -39,8 +33,7 @@ test "a step that can't be made is skipped, and those after it go on" {
 }
 
 test "adopting leaves out past steps, and replaces those that were booked" {
-  var played = adopted(overreach)
-  played.run_until(february)
+  var played = term_after(4, [:adopt(overreach)])
   played.make(:adopt(train))
   expect played.booked == train[2..]
   played.make(:adopt(newest))
@@ -48,17 +41,10 @@ test "adopting leaves out past steps, and replaces those that were booked" {
 }
 
 test "adopting what's booked already, or cancelling a step that isn't, is no change" {
-  var played = adopted(train)
+  var played = term_after(0, [:adopt(train)])
   moves: List<Move> = [:adopt(train), :cancel(-1), :cancel(4), :cancel(1)]
   for move in moves { played.make(move) }
   expect played.log.size == 2 and played.booked == [train[0], train[2], train[3]]
-}
-
-// Steps within a few weeks, so that many share a date.
-type Sketch = List<(u8, Adjustment)> where it.size <= 12
-
-fn dated(sketch: Sketch, weeks_apart: Int) -> List<Step> {
-  sketch.map(((n, adjustment)) => Step { week: january + Int(n) % 4 * weeks_apart, adjustment })
 }
 
 fn by_hand(adjustment: Adjustment) -> Move {
@@ -73,7 +59,9 @@ fn by_hand(adjustment: Adjustment) -> Move {
 
 test "booked steps do just what the same changes by hand would" (sketch: Sketch) {
   set_time_limit(120s)
-  steps = dated(sketch, 1)
+
+  // There are only four dates, so that many steps share one.
+  steps = dated(sketch, [0, 1, 2, 3].map(weeks => january + weeks))
   var manual = Term(:surge)
   var booked = copy manual
   booked.make(:adopt(steps))
@@ -98,8 +86,7 @@ test "a desk can spare someone from the week that its recruit is trained" {
     adjustment: :transfer(:appeals, :requests),
   })
 
-  var played = adopted(steps, :surge)
-  played.make(:recruit(:appeals))
+  var played = term_after(0, [:adopt(steps), :recruit(:appeals)], :surge)
   expect played.foresee(steps) == [:nobody_to_spare(:appeals), none]
   played.run_until(january + 17)
   expect obstacles(played) == [:nobody_to_spare(:appeals), none]
@@ -109,16 +96,15 @@ test "the steps that are skipped are those that were foreseen, for the same reas
   sketch: Sketch,
 ) {
   set_time_limit(120s)
-  steps = dated(sketch, 8).sorted_by(step => step.week)
-  var played = adopted(steps, :clearance_drive)
+  steps = dated(sketch, [0, 8, 16, 24].map(weeks => january + weeks)).sorted_by(step => step.week)
+  var played = term_after(0, [:adopt(steps)], :clearance_drive)
   foreseen = played.foresee(steps)
   played.run_until(january + 25)
   expect played.attempts.map(attempt => attempt.step) == steps and obstacles(played) == foreseen
 }
 
 test "a move is booked for the earliest step that will make it, and not one that'll be skipped" {
-  var played = Term(:surge)
-  played.make(:adopt(overreach))
+  var played = term_after(0, [:adopt(overreach)], :surge)
   expect played.week_booked_for(:recruit(:decisions)) == january
   skipped: List<Move> = [:transfer(:appeals, :decisions), :recruit(:requests)]
   for move in skipped + [:recruit(:appeals), :set_moved_up(0, true)] {

@@ -1,3 +1,4 @@
+import ./samples { term_after }
 import ./measures { Measure }
 import ./policy { Order, Timing }
 import ./scenario { Scenario }
@@ -15,10 +16,7 @@ test "a target is met in the week that its figure is just at the limit, and not 
 }
 
 test "an average that's halfway between two figures reads the same as a target and on its chart" {
-  var term = Term(:clearance_drive)
-  term.make(:set_order(:nearest_expiry))
-  term.make(:set_pace(:brisk))
-  term.run_until(term.week() + 27)
+  term = term_after(27, [:set_order(:nearest_expiry), :set_pace(:brisk)], :clearance_drive)
   reading = term.reading(term.week())
   expect reading.waits.total * 20 == reading.waits.people * 423
   expect Target.average_wait.figure_text(term) == "21.2"

@@ -1,16 +1,10 @@
+import ./samples { term_after }
 import ./targets { Target }
-
-fn played(scenario: Scenario, moves: [Move]) -> Term {
-  var term = Term(scenario)
-  for move in moves { term.make(move) }
-  term.run_until(last_week)
-  term
-}
 
 fn targets_met(term: Term) -> List<Bool> { Target.all.map(target => target.is_met(term)) }
 
 test "no office meets its targets if it's left alone or rushed" {
-  term = played(each(Scenario.all), [:set_pace(each(Pace.steady, Pace.rushed))])
+  term = term_after(104, [:set_pace(each(Pace.steady, Pace.rushed))], each(Scenario.all))
   expect targets_met(term)[..2] == [false, false]
 }
 
@@ -24,12 +18,12 @@ test "every office can meet its targets" {
     moves += [:transfer(:requests, :decisions), :transfer(:requests, :appeals)]
   }
 
-  expect targets_met(played(scenario, moves)) == [true, true, true]
+  expect targets_met(term_after(104, moves, scenario)) == [true, true, true]
 }
 
 test "serving the newest cases first shortens the backlog, but can't hide the old ones" {
-  alone = played(:paper_chase, []).reading(last_week).waits
-  newest = played(:paper_chase, [:set_order(:newest)]).reading(last_week).waits
+  alone = term_after(104).reading(last_week).waits
+  newest = term_after(104, [:set_order(:newest)]).reading(last_week).waits
   expect newest.open * 2 < alone.open
   expect newest.average() > alone.average()
 }
@@ -57,8 +51,9 @@ test "moving every case up and back again leaves the office as it was" {
 }
 
 test "the same people apply in the same weeks under every order of work and pace" {
-  alone = played(:surge, []).office.cases
-  ordered = played(:surge, [:set_order(each(Order.all)), :set_pace(each(Pace.all))]).office.cases
+  alone = term_after(104, scenario: :surge).office.cases
+  moves: List<Move> = [:set_order(each(Order.all)), :set_pace(each(Pace.all))]
+  ordered = term_after(104, moves, :surge).office.cases
   expect ordered.map(case => (case.applicant, case.applied))
     == alone.map(case => (case.applicant, case.applied))
 }

@@ -1,13 +1,10 @@
 import ./calendar { handover }
-import ./policy { Policy }
-import ./samples { deliver, deliver_all, new_case, refused_case }
-import ./staff { Headcount, Staff }
+import ./samples { deliver, deliver_all, new_case, one_person_trays, refused_case }
 
 const now = handover
 
 fn lanes_of(case: Case, timing: Timing) -> List<Lane> {
-  staff = Staff(Headcount { requests: 1, assessments: 1, decisions: 1, appeals: 1 })
-  lanes(case, timing, Trays([case], staff, Policy {}, now), now)
+  lanes(case, timing, one_person_trays([case], now), now)
 }
 
 fn weeks_from_now(lane: Lane) -> List<(Stretch, Int, Int)> {

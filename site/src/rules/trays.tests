@@ -1,7 +1,4 @@
-import ./samples { deliver, deliver_all, new_case }
-import ./staff { Headcount }
-
-const one_each = Headcount { requests: 1, assessments: 1, decisions: 1, appeals: 1 }
+import ./samples { deliver, deliver_all, new_case, one_person_trays }
 
 // A complete case, whose income statement came in one week and whose last piece came in another.
 fn ready_case(id: Int, applied: Int, income: Int, last: Int) -> Case {
@@ -22,7 +19,7 @@ fn four_cases() -> List<Case> {
 }
 
 fn trays_of(cases: [Case], order: Order) -> Trays {
-  Trays(cases, Staff(one_each), Policy { order, pace: :careful }, 20)
+  one_person_trays(cases, 20, Policy { order, pace: :careful })
 }
 
 fn queue(trays: Trays, desk: Desk) -> List<Int> { trays.at(desk).tasks.map(task => Int(task.case)) }

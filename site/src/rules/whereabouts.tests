@@ -1,10 +1,7 @@
-import ./policy { Policy }
-import ./samples { deliver_all, new_case }
-import ./staff { Headcount, Staff }
+import ./samples { deliver_all, new_case, one_person_trays }
 
 fn spots_of(cases: [Case], now: Int) -> List<Spot> {
-  staff = Staff(Headcount { requests: 1, assessments: 1, decisions: 1, appeals: 1 })
-  spots(cases, [], Trays(cases, staff, Policy {}, now), now)
+  spots(cases, [], one_person_trays(cases, now), now)
 }
 
 test "a case moves along the stations, and back when its evidence expires" {

@@ -1,18 +1,10 @@
-import ./samples { deliver_all, new_case }
-import ./verdict { Percent }
+import ./samples { decided_case, new_case }
 
 const now = 40
 
-fn awarded(week: Int) -> Case { decided(week, clarity: 99) }
+fn awarded(week: Int) -> Case { decided_case(week, clarity: 99) }
 
-fn wrongly_refused(week: Int) -> Case { decided(week, clarity: 0) }
-
-fn decided(week: Int, clarity: Percent) -> Case {
-  var case = new_case(clarity: clarity)
-  deliver_all(edit case, week)
-  _ = case.decide(week, :steady)
-  case
-}
+fn wrongly_refused(week: Int) -> Case { decided_case(week, clarity: 0) }
 
 fn counts(found: WhoPays) -> (Int, Int, Int) { (found.lose, found.gain, found.refused_sooner) }
 

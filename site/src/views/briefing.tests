@@ -1,5 +1,6 @@
 import test_tabs { css, open_tab }
-import ./reading { expected_figures, figures, run_months, term_after }
+import ../rules/samples { term_after }
+import ./reading { expected_figures, figures, run_months }
 
 with test_tabs
 

@@ -1,6 +1,6 @@
 import test_tabs { BrowserTab, css, open_tab, wait }
-import ../rules/samples { march, with_looks }
-import ./reading { change_office, expected_figures, figures, open_term, run_months, term_after }
+import ../rules/samples { march, term_after, with_looks }
+import ./reading { change_office, expected_figures, figures, open_term, run_months }
 
 with test_tabs
 

@@ -1,9 +1,9 @@
 import test_tabs { BrowserTab, css, open_tab, wait }
-import ../rules/samples { january, with_looks }
+import ../rules/samples { january, term_after, with_looks }
 import ../rules/scenario { Scenario }
 import ../rules/steps { Step }
 import ../rules/term { Move, Term }
-import ./reading { figures, open_term, repeat_weeks, term_after }
+import ./reading { figures, open_term, repeat_weeks }
 
 with test_tabs
 

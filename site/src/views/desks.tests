@@ -1,5 +1,6 @@
 import test_tabs { BrowserTab, css, open_tab, role, wait }
-import ./reading { add_staff, expected_figures, figures, run_months, term_after }
+import ../rules/samples { term_after }
+import ./reading { add_staff, expected_figures, figures, run_months }
 
 with test_tabs
 

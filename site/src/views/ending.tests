@@ -1,9 +1,10 @@
 import test_tabs { BrowserTab, css, open_tab }
+import ../rules/samples { term_after }
 import ../rules/calendar { handover, last_week }
 import ../rules/policy { Order }
 import ../rules/scenario { Scenario }
 import ../rules/term { Term }
-import ./reading { add_staff, figures, open_term, repeat_weeks, run_months, term_after }
+import ./reading { add_staff, figures, open_term, repeat_weeks, run_months }
 
 with test_tabs
 

@@ -1,6 +1,6 @@
 import test_tabs { BrowserTab, css, open_tab, wait }
-import ../rules/samples { newest, train }
-import ./reading { expected_figures, figures, open_with_plans, run_months, term_after }
+import ../rules/samples { newest, term_after, train }
+import ./reading { expected_figures, figures, open_with_plans, run_months }
 
 with test_tabs
 

@@ -1,5 +1,6 @@
 import test_tabs { BoundingBox, css, open_tab }
-import ./reading { repeat_weeks, run_months, term_after }
+import ../rules/samples { term_after }
+import ./reading { repeat_weeks, run_months }
 
 with test_tabs
 

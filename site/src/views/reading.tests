@@ -1,26 +1,16 @@
 // Reads the page back, and works out what it should say from the cases themselves.
 import json
 import test_tabs { BrowserTab, css, open_blank_tab }
-import ../rules/calendar { handover }
 import ../rules/case_file { Case }
 import ../rules/plans { Plans }
 import ../rules/save { Save }
-import ../rules/scenario { Scenario }
 import ../rules/steps { Step }
-import ../rules/term { Move, Term }
+import ../rules/term { Term }
 
 pub fn figures(tab: BrowserTab) -> List<Text> { tab.texts(css(".reading strong")) }
 
 pub fn run_months(tab: BrowserTab, months: Int) {
   for _ in 0..months { tab.click("Run a month") }
-}
-
-// The term after some moves on the first day, and then some weeks.
-pub fn term_after(weeks: Int, moves: [Move] = [], scenario: Scenario = :paper_chase) -> Term {
-  var played = Term(scenario)
-  for move in moves { played.make(move) }
-  played.run_until(handover + weeks)
-  played
 }
 
 pub fn open_term(played: Term) -> BrowserTab {
