@@ -1,5 +1,5 @@
 import test_tabs { css, open_tab, wait }
-import ./views/reading { add_staff, run_months }
+import ./views/driving { add_staff, run_months }
 
 with test_tabs
 

@@ -1,5 +1,6 @@
 import test_tabs { BrowserTab, css, open_tab, wait }
-import ./views/reading { change_office, run_months, steps_of, write_plan }
+import ./views/driving { change_office, delete_plan, run_months, write_plan }
+import ./views/reading { plan_names, steps_of, warns_of }
 
 with test_tabs
 
@@ -16,17 +17,15 @@ fn write_named(tab: BrowserTab, name: Str) {
   write_plan(tab, name, [("1 Mar 2027", "Pace of reviews: Careful")])
 }
 
-fn plan_names(tab: BrowserTab) -> List<Text> { tab.texts(css(".plan h3")) }
-
 fn is_first_of_february(tab: BrowserTab) -> Bool { tab.is_visible("100 weeks left") }
 
 test "the term and the plans are saved as just this text, which other versions read too" {
   set_time_limit(120s)
   tab = open_tab("/")
   write_plan(tab, "Order", [("1 Mar 2027", "Work first on: Nearest expiry")])
-  expect tab.is_visible("About to need everything again (153)")
+  expect warns_of(tab, 153)
   tab.click("Adopt Order")
-  expect tab.is_visible("About to need everything again (82)")
+  expect warns_of(tab, 82)
   expect tab.texts(css("#cases .about"))[0].ends_with("The list allows for the booked steps.")
   tab.click("Careful")
   expect stored(tab, "term")
@@ -110,8 +109,7 @@ fn use_everything(tab: BrowserTab) {
   tab.click("Edit First")
   tab.type("Name", "Renamed")
   tab.click("Save plan")
-  tab.click("Delete Second")
-  tab.click("Delete")
+  delete_plan(tab, "Second")
   tab.click("Adopt Renamed")
   run_months(tab, 1)
   expect plan_names(tab) == ["Renamed"] and is_first_of_february(tab)
@@ -144,7 +142,7 @@ fn open_with_both_damaged() -> BrowserTab {
   tab.store(:local, "term", "not a term")
   tab.store(:local, "plans", "not plans")
   tab.reload()
-  expect notices(tab) == [term_notice, plans_notice]
+  expect notices(tab) == [term_notice, plans_notice] and tab.is_visible("104 weeks left")
   tab
 }
 

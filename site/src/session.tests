@@ -1,14 +1,14 @@
 import json
 import test_tabs { BrowserTab, css, open_tab, wait }
 import ./rules/samples { term_after }
-import ./views/reading { add_staff, expected_figures, figures, open_term, run_months }
+import ./views/driving { add_staff, open_office, open_term, run_months }
+import ./views/expected { expected_figures }
+import ./views/reading { figures }
 
 with test_tabs
 
 test "a reload comes back to the same office in the same week" {
-  tab = open_tab("/")
-  tab.click("Change office")
-  tab.click("The surge")
+  tab = open_office("The surge")
   add_staff(tab, "Decisions", "Train a recruit")
   run_months(tab, 2)
   tab.click("Brisk")
@@ -93,9 +93,7 @@ test "at any point in a term, only Undo takes a change away without asking" {
   weeks = each(104, 6, 4, 0)
   var played = term_after(weeks, [:set_pace(:careful)])
   played.make(:set_pace(:brisk))
-  tab = open_tab("/")
-  tab.store(:local, "term", json.encode(Save.of(played)))
-  tab.reload()
+  tab = open_term(played)
   clicks: List<List<Text>> = [
     ["Change office", "The surge"],
     ["Change office", "The paper chase, from the start"],
@@ -132,14 +130,6 @@ test "two tabs that are both playing end up in the same week" {
   first.click("Run a month")
   wait(2s)
   expect second.texts(css("#weeks-left")) == first.texts(css("#weeks-left"))
-}
-
-test "a save that can't be read opens the page on the first day" {
-  tab = open_tab("/")
-  run_months(tab, 1)
-  tab.store(:local, "term", "not a term")
-  tab.reload()
-  expect tab.is_visible("104 weeks left")
 }
 
 test "a term with all the looks that it has room for loads with the right figures" {

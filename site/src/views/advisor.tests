@@ -1,6 +1,6 @@
 import test_tabs { css, open_tab }
 import ../rules/samples { train }
-import ./reading { change_office, open_with_plans, run_months }
+import ./driving { open_office, open_with_plans, run_months }
 
 with test_tabs
 
@@ -21,8 +21,7 @@ test "the console's suggestions lead from the timing to the order of work to the
 }
 
 test "in the surge, the console has recruits trained for the rise, and then has nothing to suggest" {
-  tab = open_tab("/")
-  change_office(tab, "The surge")
+  tab = open_office("The surge")
   expect tab.texts(css("aside p")) == [
     "Applications will soon rise to 19 a week, and a recruit takes 16 weeks to train. The decisions desk would be the furthest behind.",
   ]
@@ -35,8 +34,7 @@ test "in the surge, the console has recruits trained for the rise, and then has 
 }
 
 test "in the clearance drive, the console counts the appeals and suggests slowing down" {
-  tab = open_tab("/")
-  change_office(tab, "The clearance drive")
+  tab = open_office("The clearance drive")
   expect tab.texts(css("aside p"))
     == ["67 refusals came back as appeals in the past quarter. Each is a case to be done again."]
   expect tab.texts(css("aside button")) == ["Slow to a steady pace"]

@@ -1,6 +1,8 @@
 import test_tabs { css, open_tab }
 import ../rules/samples { term_after }
-import ./reading { expected_figures, figures, run_months }
+import ./driving { change_office, open_office, run_months }
+import ./expected { expected_figures }
+import ./reading { figures }
 
 with test_tabs
 
@@ -12,9 +14,7 @@ test "the targets show where the office stands" {
 }
 
 test "another office comes with its own instructions, figures and comparison" {
-  tab = open_tab("/")
-  tab.click("Change office")
-  tab.click("The clearance drive")
+  tab = open_office("The clearance drive")
   run_months(tab, 1)
   expected = expected_figures(term_after(4, scenario: :clearance_drive))
   expect tab.is_checked("Rushed") and figures(tab) == expected
@@ -24,13 +24,11 @@ test "another office comes with its own instructions, figures and comparison" {
 test "a term that's under way isn't thrown away without asking" {
   tab = open_tab("/")
   tab.click("Careful")
-  tab.click("Change office")
-  tab.click("The surge")
+  change_office(tab, "The surge")
   tab.click("Cancel")
   expect tab.is_checked("Careful") and tab.is_visible("The paper chase")
 
-  tab.click("Change office")
-  tab.click("The paper chase, from the start")
+  change_office(tab, "The paper chase, from the start")
   tab.click("Leave it")
   expect tab.is_checked("Steady")
 }

@@ -1,6 +1,8 @@
 import test_tabs { BrowserTab, css, open_tab, wait }
-import ../rules/samples { march, term_after, with_looks }
-import ./reading { change_office, expected_figures, figures, open_term, run_months }
+import ../rules/samples { term_after, with_looks }
+import ./driving { book_look, open_case, open_office, open_term, run_months }
+import ./expected { expected_figures }
+import ./reading { figures }
 
 with test_tabs
 
@@ -62,20 +64,6 @@ test "opening a case stops the clock" {
   expect tab.is_visible("104 weeks left") and tab.is_visible("Play")
 }
 
-// Closes any case that's open, and finds this one in "All cases".
-fn open_case(tab: BrowserTab, id: Int, name: Str) {
-  if tab.count(css("dialog")) > 0 { tab.click("Close") }
-  tab.click("All cases")
-  tab.type(css("input[type=search]"), name)
-  wait(1s)
-  tab.click("Open case {id}, {name}")
-}
-
-fn book_look(tab: BrowserTab, id: Int, name: Str) {
-  open_case(tab, id, name)
-  tab.click("Look again")
-}
-
 fn is_look_booked(tab: BrowserTab) -> Bool { tab.attribute("Look again", "aria-pressed") == "true" }
 
 fn outcome(tab: BrowserTab) -> Text { tab.texts(css(".facts dd"))[2] }
@@ -86,7 +74,7 @@ fn says(tab: BrowserTab, words: Str) -> Bool { tab.has_text(css("#second-look"),
 
 test "a case that was refused three times is shown as it stood, with each appeal in its history" {
   set_time_limit(120s)
-  tab = open_term(with_looks([]))
+  tab = open_office("The clearance drive")
   open_case(tab, 155, "Luis Zielinski")
   expect tab.texts(css(".label small")) == List.filled(5, "Current when decided")
   history = after_applying(tab)
@@ -107,8 +95,7 @@ test "a new case has every piece in the tray, and nothing to lose yet" {
 
 test "a case that's forecast to lose only some of its evidence says which" {
   set_time_limit(120s)
-  tab = open_tab("/")
-  change_office(tab, "The surge")
+  tab = open_office("The surge")
   tab.click("Newest case")
   run_months(tab, 3)
   expect tab.has_text(css(".note"), "Week of 5 Apr 2027.")
@@ -129,7 +116,7 @@ test "once the term is over, a refusal can't have a look, and no week can be run
 
 test "a look awards Luis Ito once the week is run, and he never appeals" {
   set_time_limit(120s)
-  tab = open_term(with_looks([]))
+  tab = open_office("The clearance drive")
   book_look(tab, 883, "Luis Ito")
   expect is_look_booked(tab) and says(tab, "A second look is booked.") and outcome(tab) == "Refused"
   tab.click("Run a week")
@@ -149,7 +136,7 @@ test "a look awards Luis Ito once the week is run, and he never appeals" {
 
 test "a look leaves Callum Eze's refusal, wait and appeal as they were" {
   set_time_limit(120s)
-  tab = open_term(with_looks([]))
+  tab = open_office("The clearance drive")
   book_look(tab, 876, "Callum Eze")
   tab.click("Run a week")
   expect tab.texts(css(".facts dd"))[0] == "19 weeks" and outcome(tab) == "Refused"
@@ -164,7 +151,7 @@ test "a look leaves Callum Eze's refusal, wait and appeal as they were" {
 
 test "a fourth look has to wait a week, and one notice says how the three came out" {
   set_time_limit(120s)
-  tab = open_term(with_looks([]))
+  tab = open_office("The clearance drive")
   book_look(tab, 873, "Hugo Lund")
   book_look(tab, 883, "Luis Ito")
   book_look(tab, 894, "Amir Lund")
@@ -187,7 +174,7 @@ test "a fourth look has to wait a week, and one notice says how the three came o
 
 test "a refusal on appeal, or with expired evidence, says why it can't have a look" {
   set_time_limit(120s)
-  tab = open_term(with_looks([]))
+  tab = open_office("The clearance drive")
   open_case(tab, 571, "Yusuf Quill")
   expect tab.count("Look again") == 0 and says(tab, "it was made on appeal")
   open_case(tab, 878, "Luis Quill")
@@ -206,7 +193,7 @@ fn carry_on(tab: BrowserTab) -> (Text, Text) {
 
 test "booked looks count in the plans' figures at once, and in the target once they're made" {
   set_time_limit(120s)
-  tab = open_term(with_looks([], week: march))
+  tab = open_term(term_after(8, scenario: :clearance_drive))
   tab.click("Plans")
   expect carry_on(tab) == ("152 (not met)", "259")
   book_look(tab, 1008, "Priya Finch")
@@ -218,7 +205,7 @@ test "booked looks count in the plans' figures at once, and in the target once t
   ]
   tab.click("Run a week")
   expect tab.texts(css(".targets b"))[2] == "28" and outcome(tab) == "Refused"
-  expect with_looks([], week: march + 1).totals().wrongly_refused == 30
+  expect term_after(9, scenario: :clearance_drive).totals().wrongly_refused == 30
 }
 
 test "two tabs share the week's three looks" {
@@ -235,7 +222,7 @@ test "two tabs share the week's three looks" {
 
 test "a refusal's buttons fit the narrowest phone" {
   set_time_limit(120s)
-  tab = open_term(with_looks([]))
+  tab = open_office("The clearance drive")
   tab.resize(320, 740)
   book_look(tab, 883, "Luis Ito")
   left_edge = tab.bounding_box(css("#second-look")).x
@@ -245,7 +232,7 @@ test "a refusal's buttons fit the narrowest phone" {
 
 test "each press is one change, and a look outlasts a reload and going back a month" {
   set_time_limit(120s)
-  tab = open_term(with_looks([]))
+  tab = open_office("The clearance drive")
   book_look(tab, 883, "Luis Ito")
   expect tab.is_focused("Look again")
   tab.press("space")

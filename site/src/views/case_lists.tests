@@ -3,7 +3,9 @@ import ../rules/samples { january, term_after, with_looks }
 import ../rules/scenario { Scenario }
 import ../rules/steps { Step }
 import ../rules/term { Move, Term }
-import ./reading { figures, open_term, repeat_weeks }
+import ./driving { book_look, open_case, open_office, open_term, search }
+import ./expected { repeat_weeks }
+import ./reading { figures, warns_of }
 
 with test_tabs
 
@@ -11,7 +13,7 @@ fn first_row(tab: BrowserTab) -> List<Text> { tab.texts(css("tbody tr:first-of-t
 
 test "the warnings are the cases that are marked on the floor, with the most to save first" {
   tab = open_tab("/")
-  expect tab.is_visible("About to need everything again ({tab.count(css(".dot.warned"))})")
+  expect warns_of(tab, tab.count(css(".dot.warned")))
   expect tab.texts(css("tbody td:nth-child(5)")) == List.filled(10, "4")
   expect tab.texts(css("tr:has([aria-label='Move up case 996']) td"))
     == ["Callum Zielinski 996", "24", "25 Jan 2027", "4", "4", "Move up"]
@@ -32,7 +34,7 @@ test "a case that's been saved stays on the list, but is no longer marked or cou
   expect tab.attribute(css("[data-case='996']"), "class") == some("dot warned")
   tab.click("Move up case 996")
   expect tab.attribute(css("[data-case='996']"), "class") == some("dot repeated")
-  expect tab.is_visible("About to need everything again ({tab.count(css(".dot.warned"))})")
+  expect warns_of(tab, tab.count(css(".dot.warned")))
   expect tab.attribute("Move up case 996", "aria-pressed") == some("true")
 }
 
@@ -46,8 +48,7 @@ test "the list of all cases begins with the longest wait, and can be searched" {
     == [now - oldest.applied, repeat_weeks(oldest).size, oldest.appeals.size].map(n => "{n}")
   expect first_row(tab)[2] == figures(tab)[1]
 
-  tab.type(css("input[type=search]"), "996")
-  wait(1s)
+  search(tab, "996")
   expect first_row(tab) == ["Callum Zielinski 996", "Open: requests", "24", "1", "0"]
 }
 
@@ -61,8 +62,7 @@ test "the list of all cases has those decided in the past quarter too" {
   expect tab.is_visible("1–10 of {cases.count(case => case.is_open()) + recent.size}")
 
   awarded = recent.last_where(case => case.decisions[0].outcome == :awarded) else panic("one was")
-  tab.type(css("input[type=search]"), "{awarded.applicant.name} {awarded.id}")
-  wait(1s)
+  search(tab, "{awarded.applicant.name} {awarded.id}")
   expect first_row(tab)[1..3] == ["Awarded", "{awarded.decisions[0].week - awarded.applied}"]
 }
 
@@ -73,17 +73,8 @@ test "the last page of warnings has the cases that moving up can't save" {
 }
 
 test "an office that's coping has no warnings, and says so" {
-  tab = open_tab("/")
-  tab.click("Change office")
-  tab.click("The surge")
+  tab = open_office("The surge")
   expect tab.is_visible("Nobody is forecast to lose everything.")
-}
-
-fn open_clearance_drive() -> BrowserTab {
-  tab = open_tab("/")
-  tab.click("Change office")
-  tab.click("The clearance drive")
-  tab
 }
 
 // It's week 78. Luis applied in week 11, and his final appeal was decided in week 73. Priya applied
@@ -91,10 +82,9 @@ fn open_clearance_drive() -> BrowserTab {
 test "after two appeals, the list and the case still count from the first application" {
   (id, name, weeks, applied) =
     each((155, "Luis Zielinski", 62, "22 Sep 2025"), (328, "Priya Haddad", 56, "8 Dec 2025"))
-  tab = open_clearance_drive()
+  tab = open_office("The clearance drive")
   tab.click("All cases")
-  tab.type(css("input[type=search]"), "{name} {id}")
-  wait(1s)
+  search(tab, "{name} {id}")
   expect (first_row(tab)[2], first_row(tab)[4]) == ("{weeks}", "2")
   tab.click("Open case {id}, {name}")
   expect tab.texts(css(".facts dd"))[0] == "{weeks} weeks"
@@ -103,7 +93,7 @@ test "after two appeals, the list and the case still count from the first applic
 
 // Farah applied in week 24, and appealed in week 43.
 test "a warning counts from the first application, however often the case is moved up and back" {
-  tab = open_clearance_drive()
+  tab = open_office("The clearance drive")
   before = figures(tab)
   for _ in 0..4 {
     expect first_row(tab)[..2] == ["Farah Jarvis 351", "54"]
@@ -157,25 +147,21 @@ fn turn_to(tab: BrowserTab, target: Str) {
   while tab.count(target) == 0 { tab.click("Next page") }
 }
 
-fn counts(tab: BrowserTab, warnings: Int) -> Bool {
-  tab.is_visible("About to need everything again ({warnings})")
-}
-
 fn moved_up(rows: [Text]) -> List<Text> { rows.filter(row => row.ends_with("Moved up")) }
 
 test "Una Bell stays listed for as long as she's moved up, though no expiry is near" {
   set_time_limit(120s)
-  tab = open_clearance_drive()
+  tab = open_office("The clearance drive")
   turn_to(tab, "Move up case 492")
   tab.click("Move up case 492")
   tab.click("Run a month")
   rows = all_rows(tab)
-  expect rows.size == 72 and counts(tab, 71)
+  expect rows.size == 72 and warns_of(tab, 71)
   expect moved_up(rows) == ["Una Bell 492 49 19 Apr 2027 3 3 Moved up"]
 
   turn_to(tab, "Move up case 492")
   tab.click("Move up case 492")
-  expect all_rows(tab).size == 70 and counts(tab, 70)
+  expect all_rows(tab).size == 70 and warns_of(tab, 70)
   tab.click("Undo")
   tab.click("Run a month")
   expect tab.is_visible("March 2027") and moved_up(all_rows(tab)).size == 1
@@ -191,10 +177,7 @@ test "Una Bell stays listed for as long as she's moved up, though no expiry is n
 test "Priya Thorne, who's moved up with nothing on file, is listed last" {
   set_time_limit(120s)
   tab = open_tab("/")
-  tab.click("All cases")
-  tab.type(css("input[type=search]"), "Priya Thorne")
-  wait(1s)
-  tab.click("Open case 1397, Priya Thorne")
+  open_case(tab, 1397, "Priya Thorne")
   tab.click("Move up this case")
   tab.click("Close")
   tab.click("About to need everything again (153)")
@@ -209,12 +192,7 @@ test "Priya Thorne, who's moved up with nothing on file, is listed last" {
   }
 
   tab.click("Move up case 1397")
-  expect tab.is_visible("151–153 of 153") and counts(tab, 153)
-}
-
-fn search(tab: BrowserTab, words: Str) {
-  tab.type(css("input[type=search]"), words)
-  wait(1s)
+  expect tab.is_visible("151–153 of 153") and warns_of(tab, 153)
 }
 
 fn status_of(tab: BrowserTab, name_and_id: Str) -> Text {
@@ -231,25 +209,20 @@ fn refusals(tab: BrowserTab) -> List<Text> {
   offered
 }
 
-fn press_look_again(tab: BrowserTab, id: Int, name: Str) {
-  search(tab, "{name} {id}")
-  tab.click("Open case {id}, {name}")
-  tab.click("Look again")
-  tab.click("Close")
-}
-
 test "the list of all cases says which refusals can have a second look, and which have one booked" {
   set_time_limit(120s)
-  tab = open_clearance_drive()
+  tab = open_office("The clearance drive")
   tab.click("All cases")
   expect refusals(tab) == ["Refused 68", "Refused: can look again 12"]
   for person in ["Kofi Vance 807", "Yusuf Quill 571"] { expect status_of(tab, person) == "Refused" }
 
-  press_look_again(tab, 883, "Luis Ito")
+  book_look(tab, 883, "Luis Ito")
+  tab.click("Close")
   expect status_of(tab, "Luis Ito 883") == "Refused: look booked"
   expect refusals(tab) == ["Refused 68", "Refused: can look again 11", "Refused: look booked 1"]
-  press_look_again(tab, 873, "Hugo Lund")
-  press_look_again(tab, 894, "Amir Lund")
+  book_look(tab, 873, "Hugo Lund")
+  book_look(tab, 894, "Amir Lund")
+  tab.click("Close")
   expect refusals(tab) == ["Refused 77", "Refused: look booked 3"]
 
   tab.click("Open case 155, Luis Zielinski")

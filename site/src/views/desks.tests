@@ -1,6 +1,8 @@
 import test_tabs { BrowserTab, css, open_tab, role, wait }
 import ../rules/samples { term_after }
-import ./reading { add_staff, expected_figures, figures, run_months }
+import ./driving { add_staff, run_months }
+import ./expected { expected_figures }
+import ./reading { figures }
 
 with test_tabs
 

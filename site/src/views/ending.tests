@@ -4,7 +4,9 @@ import ../rules/calendar { handover, last_week }
 import ../rules/policy { Order }
 import ../rules/scenario { Scenario }
 import ../rules/term { Term }
-import ./reading { add_staff, figures, open_term, repeat_weeks, run_months }
+import ./driving { add_staff, open_term, run_months }
+import ./expected { repeat_weeks }
+import ./reading { figures }
 
 with test_tabs
 

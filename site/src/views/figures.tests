@@ -1,6 +1,8 @@
 import test_tabs { BrowserTab, css, open_tab, wait }
 import ../rules/samples { newest, term_after, train }
-import ./reading { expected_figures, figures, open_with_plans, run_months }
+import ./driving { delete_plan, open_with_plans, run_months }
+import ./expected { expected_figures }
+import ./reading { figures }
 
 with test_tabs
 
@@ -100,8 +102,7 @@ test "picking a plan draws its future on every chart, from this week to the end"
 
   tab.press_in(css(".cards"), "left")
   expect ahead(tab) == expected_figures(term_after(3))
-  tab.click("Delete Newest")
-  tab.click(css("dialog button", text: "Delete"))
+  delete_plan(tab, "Newest")
   wait(1s)
   expect ahead(tab) == expected_figures(played)
   tab.click("Draw Train on the charts")

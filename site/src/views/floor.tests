@@ -1,6 +1,7 @@
 import test_tabs { BoundingBox, css, open_tab }
 import ../rules/samples { term_after }
-import ./reading { repeat_weeks, run_months }
+import ./driving { change_office, run_months }
+import ./expected { repeat_weeks }
 
 with test_tabs
 
@@ -55,8 +56,7 @@ test "at any width, all five piles are in view, each with its own dots and a lab
   set_time_limit(120s)
   tab = open_tab("/")
   tab.set_reduced_motion(true)
-  tab.click("Change office")
-  tab.click("The clearance drive")
+  change_office(tab, "The clearance drive")
   piles = tab.texts(css(".count")).map(text => text.cut(' ').0.to_int() else -1)
   for pixels in [320, 390, 760, 761, 1200] {
     tab.resize(pixels, 740)

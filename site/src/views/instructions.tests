@@ -1,6 +1,8 @@
 import test_tabs { css, open_tab }
 import ../rules/samples { term_after }
-import ./reading { expected_figures, figures, run_months }
+import ./driving { run_months }
+import ./expected { expected_figures }
+import ./reading { figures }
 
 with test_tabs
 

@@ -1,10 +1,9 @@
 import test_tabs { BrowserTab, css, open_tab, wait }
 import ../rules/samples { newest, train }
-import ./reading { change_office, open_with_plans, run_months, steps_of, write_plan }
+import ./driving { change_office, delete_plan, open_with_plans, run_months, write_plan }
+import ./reading { plan_names, steps_of, warns_of }
 
 with test_tabs
-
-fn names(tab: BrowserTab) -> List<Text> { tab.texts(css(".plan h3")) }
 
 test "a plan is listed in order of date, and writing it changes nothing in the office" {
   set_time_limit(120s)
@@ -20,8 +19,7 @@ test "a plan is listed in order of date, and writing it changes nothing in the o
     "1 Mar 2027 Work first on: Nearest expiry",
   ]
   expect tab.is_checked("All at once") and tab.is_disabled("Undo")
-  expect tab.is_visible("About to need everything again (153)")
-    and tab.stored(:local, "term") is none
+  expect warns_of(tab, 153) and tab.stored(:local, "term") is none
   tab.click("Add staff to Decisions")
   expect tab.has_text(css("[role=menu]"), "3 posts left")
 }
@@ -35,9 +33,9 @@ test "plans outlast a reload, going back, starting again and changing office" {
   tab.reload()
   change_office(tab, "The paper chase, from the start")
   change_office(tab, "The surge")
-  expect tab.is_visible("Today's office, with nothing booked.") and names(tab).is_empty()
+  expect tab.is_visible("Today's office, with nothing booked.") and plan_names(tab).is_empty()
   change_office(tab, "The paper chase")
-  expect names(tab) == ["Train", "Newest"] and steps_of(tab, "Train") == written
+  expect plan_names(tab) == ["Train", "Newest"] and steps_of(tab, "Train") == written
 }
 
 test "a plan can be renamed and its steps changed, and Cancel keeps it as it was" {
@@ -53,7 +51,7 @@ test "a plan can be renamed and its steps changed, and Cancel keeps it as it was
   tab.click("Remove step 2")
   tab.type("Step 2", "Pace of reviews: Brisk")
   tab.click("Save plan")
-  expect names(tab) == ["Hire"]
+  expect plan_names(tab) == ["Hire"]
   expect steps_of(tab, "Hire")
     == ["4 Jan 2027 Train a recruit for Assessments", "1 Mar 2027 Pace of reviews: Brisk"]
 }
@@ -64,10 +62,9 @@ test "there can be three plans, and deleting one asks first" {
   expect tab.is_disabled("Write a plan")
   tab.click("Delete B")
   tab.click("Cancel")
-  expect names(tab) == ["A", "B", "C"]
-  tab.click("Delete B")
-  tab.click(css("dialog button", text: "Delete"))
-  expect names(tab) == ["A", "C"] and tab.is_enabled("Write a plan")
+  expect plan_names(tab) == ["A", "B", "C"]
+  delete_plan(tab, "B")
+  expect plan_names(tab) == ["A", "C"] and tab.is_enabled("Write a plan")
 }
 
 test "a plan needs a name, and has at most twelve steps" {
@@ -122,12 +119,12 @@ test "two tabs that write plans at once keep both, and still stop at three" {
   write_plan(first, "C", [])
   second.click("Save plan")
   wait(1s)
-  expect names(first) == ["A", "C", "B"]
+  expect plan_names(first) == ["A", "C", "B"]
 
   second.click("Edit A")
-  first.click("Delete A")
-  first.click(css("dialog button", text: "Delete"))
+  delete_plan(first, "A")
   write_plan(first, "D", [])
   second.click("Save plan")
-  expect second.is_visible("This office already has 3 plans.") and names(first) == ["C", "B", "D"]
+  expect second.is_visible("This office already has 3 plans.")
+    and plan_names(first) == ["C", "B", "D"]
 }

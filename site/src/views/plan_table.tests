@@ -1,8 +1,7 @@
 import test_tabs { BrowserTab, css, open_tab, wait }
 import ../rules/samples { newest, train }
-import ./reading {
-  add_staff, booked_steps, change_office, figures, open_with_plans, run_months, write_plan,
-}
+import ./driving { add_staff, change_office, delete_plan, open_with_plans, run_months, write_plan }
+import ./reading { booked_steps, figures, warns_of }
 
 with test_tabs
 
@@ -37,8 +36,7 @@ test "each plan shows its figures and who pays, against whatever is booked" {
     "Not counted as gaining: 38 who'd wait less, but be left wrongly refused.",
   ]
   expect tab.is_checked("All at once") and tab.is_disabled("Undo")
-  expect tab.is_visible("About to need everything again (153)")
-    and tab.stored(:local, "term") is none
+  expect warns_of(tab, 153) and tab.stored(:local, "term") is none
 
   tab.click("Adopt Train")
   expect settled_rows(tab)
@@ -110,8 +108,7 @@ test "booked steps outlast their plan, and Carry on follows them" {
   tab = open_with_plans([("Train", train)])
   tab.click("Adopt Train")
   run_months(tab, 1)
-  tab.click("Delete Train")
-  tab.click(css("dialog button", text: "Delete"))
+  delete_plan(tab, "Train")
   expect booked_steps(tab).size == 2 and settled_rows(tab) == ["Carry on {under_train} – –"]
   tab.click("Cancel 1 Mar 2027, Train a recruit for Decisions")
   tab.click("Cancel 1 Mar 2027, Work first on: Nearest expiry")
@@ -167,7 +164,6 @@ test "a plan that's deleted before its figures come leaves the others' as they w
   write_plan(tab, "Brief", [])
   tab.click("Draw Brief on the charts")
   expect is_blank(tab)
-  tab.click("Delete Brief")
-  tab.click(css("dialog button", text: "Delete"))
+  delete_plan(tab, "Brief")
   expect rows(tab) == before and tab.count(css(".ahead")) == 0
 }

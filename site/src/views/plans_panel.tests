@@ -1,14 +1,9 @@
 import test_tabs { BrowserTab, css, open_tab, wait }
 import ../rules/samples { newest, train }
-import ./reading {
-  add_staff, booked_steps, change_office, open_with_plans, run_months, steps_of, write_plan,
-}
+import ./driving { add_staff, change_office, open_office, open_with_plans, run_months, write_plan }
+import ./reading { booked_steps, plan_names, steps_of, warns_of }
 
 with test_tabs
-
-fn warns_of(tab: BrowserTab, people: Int) -> Bool {
-  tab.is_visible("About to need everything again ({people})")
-}
 
 fn marks(tab: BrowserTab) -> Int { tab.count(css("[data-measure=repeats] .change")) }
 
@@ -32,7 +27,7 @@ test "adopting books a plan's steps, the warnings allow for them, and one Undo t
   expect tab.is_focused("Adopt Train") and tab.texts("Adopt Train") == ["Adopted"]
   tab.click("Undo")
   expect booked_steps(tab).is_empty() and warns_of(tab, 153) and tab.is_disabled("Undo")
-  expect tab.texts(css(".plan h3")) == ["Train", "Newest"]
+  expect plan_names(tab) == ["Train", "Newest"]
 }
 
 test "after a reload, going back books the month's steps again, and asks nothing" {
@@ -96,8 +91,7 @@ test "a booked step that a change by hand has ruled out says why, beforehand and
 
 test "a plan says which of its steps would be skipped, and a skipped step leaves no mark" {
   set_time_limit(120s)
-  tab = open_tab("/")
-  change_office(tab, "The surge")
+  tab = open_office("The surge")
   write_plan(tab, "Move", [("4 Jan 2027", "Move someone from Appeals to Decisions")])
   expect steps_of(tab, "Move") == [
     "4 Jan 2027 Move someone from Appeals to Decisions Will be skipped: Appeals can't spare its only trained person",
