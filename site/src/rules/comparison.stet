@@ -2,30 +2,25 @@
 // the move that the manager would make, so there's no second set of rules for it to go by.
 import ./calendar { handover, last_week }
 import ./office { keeps_cases }
-import ./report { Report, waits }
+import ./report { Report, Reports, waits }
 import ./steps { Step }
-import ./targets { Target }
 import ./term { Term, weeks_on }
 import ./who_pays { WhoPays, who_pays }
 
-pub data Score { figure: Text, is_met: Bool }
-
-// How a term ends. It has a score for each target, and the charts' readings for every week.
-pub data Future { scores: List<Score>, totals: Report, readings: List<Report> }
+// How a term ends. It has the charts' readings for every week.
+pub data Future { totals: Report, readings: List<Report> }
 
 pub fn Future.of(ended: Term) -> Future {
   claim result.totals.waits == waits(ended.office.cases, handover, ended.office.week)
   claim result.readings == ended.readings
 
-  scores = Target.all.map(target => Score {
-    figure: target.figure_text(ended),
-    is_met: target.is_met(ended),
-  })
-
-  Future { scores, totals: ended.totals(), readings: ended.readings }
+  Future { totals: ended.totals(), readings: ended.readings }
 }
 
-pub fn Future.score(self, target: Target) -> read Score { @scores[Int(target)] }
+pub fn Future.reports(self) -> Reports {
+  past_quarter = @readings.last() else panic("a term has a reading for every week")
+  Reports { past_quarter, whole_term: @totals }
+}
 
 pub data Trial { future: Future, who_pays: WhoPays }
 

@@ -2,19 +2,22 @@ import ./samples { Sketch, dated, newest, overreach, term_after, train }
 import ./save { Save }
 import ./scenario { Scenario }
 import ./term { Move }
-import ./totals { Total }
+import ./targets { Target }
+import ./measures { Measure }
 import ./who_pays { Loser }
 
 // The seven figures, in the order of the columns in the page's table of plans.
 fn figures(future: Future) -> Text {
-  totals = [Total.years_waited, :repeats, :overturned].map(total => total.of(future.totals))
-  (
-    future.scores.map(score => score.figure)
-      + ([future.totals.waits.open] + totals).map(count => count.with_commas())
-  ).join(" ")
+  measures: List<Measure> = [
+    :average_wait, :longest_wait, :wrongly_refused, :still_waiting, :years_waited, :term_repeats,
+    :term_overturned,
+  ]
+  measures.map(measure => measure.text_for(future.reports())).join(" ")
 }
 
-fn targets_met(future: Future) -> List<Bool> { future.scores.map(score => score.is_met) }
+fn targets_met(future: Future) -> List<Bool> {
+  Target.all.map(target => target.is_met(future.reports()))
+}
 
 fn lose_and_gain(trial: Trial) -> (Int, Int) { (trial.who_pays.lose, trial.who_pays.gain) }
 

@@ -19,6 +19,9 @@ pub data Report {
   wrongly_refused: Int,
 }
 
+// Where a term stands in one week.
+pub data Reports { past_quarter: Report, whole_term: Report }
+
 // Whether the person was waiting at any time from that week on.
 pub fn was_waiting(case: Case, since: Int) -> Bool {
   claim if case.is_open() { result }
@@ -73,6 +76,9 @@ pub fn Waits.average(self) -> F64 {
 
 // The average as it's shown and judged, to one decimal place.
 pub fn Waits.rounded_average(self) -> F64 { (@average() * 10.0).round() / 10.0 }
+
+// All the waits together, to the nearest year.
+pub fn Waits.rounded_years(self) -> Int { (@total + 26) / 52 }
 
 // Covers the weeks worked from `since` up to `now`. Post is opened and requests are raised as a
 // week begins, so for those it covers the weeks after `since`, and `now` too.

@@ -3,7 +3,7 @@ import ./calendar { handover, last_week }
 import ./case_file { may_have_look }
 import ./office { Office, keeps_cases, reviews_at, same_evidence, same_records }
 import ./policy { Order, Policy, Timing }
-import ./report { Report, quarter, waits }
+import ./report { Report, Reports, quarter, waits }
 import ./scenario { Scenario }
 import ./staff { Desk, Staff }
 import ./steps { Adjustment, Attempt, Obstacle, Step, make_due, policy_after, still_ahead }
@@ -90,6 +90,10 @@ pub fn Term.totals(self) -> Report {
   claim result.waits == waits(@office.cases, handover, @office.week)
 
   Report(@office.cases, handover, @week())
+}
+
+pub fn Term.reports(self) -> Reports {
+  Reports { past_quarter: @reading(@week()), whole_term: @totals() }
 }
 
 // The weeks in which the office was changed, by hand or by a step. Adopting changes nothing yet.

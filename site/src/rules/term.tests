@@ -1,7 +1,7 @@
 import ./samples { term_after }
 import ./targets { Target }
 
-fn targets_met(term: Term) -> List<Bool> { Target.all.map(target => target.is_met(term)) }
+fn targets_met(term: Term) -> List<Bool> { Target.all.map(target => target.is_met(term.reports())) }
 
 test "no office meets its targets if it's left alone or rushed" {
   term = term_after(104, [:set_pace(each(Pace.steady, Pace.rushed))], each(Scenario.all))

@@ -33,16 +33,18 @@ pub view OfficeMenu(...button) {
 }
 
 pub view Targets() {
+  live reports = session.term.reports()
+
   <ul class="targets" aria-label="Targets for the end of the term">
     for target in Target.all {
-      is_met = target.is_met(session.term)
+      is_met = target.is_met(@reports)
       <li class.met={is_met}>
         <Icon name={if is_met { icons.circle_check } else { icons.circle_x }}/>
         <span>{target.label}</span>
         <span class="sr-only">
           if is_met { "Met, at" } else { "Not met, at" }
         </span>
-        <b>{target.figure_text(session.term)}</b>
+        <b>{target.measure.text_for(@reports)}</b>
       </li>
     }
   </ul>

@@ -2,7 +2,7 @@
 // draws the future of any plan that's picked.
 import ../planning
 import ../rules/calendar { handover, last_week }
-import ../rules/measures { Measure, round_up }
+import ../rules/measures { Measure, Period, round_up }
 import ../rules/report { Report }
 import ../rules/term { first_reading }
 import ../session
@@ -51,7 +51,7 @@ pub view Figures() {
       }
       on.blur={@pointed_week = none}
     >
-      for measure in Measure.all { <Figure measure={measure}/> }
+      for measure in Period.past_quarter.measures() { <Figure measure={measure}/> }
     </div>
     <p class="key">
       <span class="yours">"Your office"</span>
@@ -66,9 +66,9 @@ pub view Figures() {
 }
 
 view Figure(measure: Measure) {
-  live yours = session.term.readings.map(report => measure.of(report))
-  live alone = session.left_alone.readings.map(report => measure.of(report))
-  live planned = @picked_readings.map(report => measure.of(report))
+  live yours = session.term.readings.map(report => measure.in_report(report))
+  live alone = session.left_alone.readings.map(report => measure.in_report(report))
+  live planned = @picked_readings.map(report => measure.in_report(report))
 
   <article class="panel" data-measure={measure.name}>
     <h2>{measure.label}</h2>

@@ -130,7 +130,7 @@ test "on a phone, either way up, the charts' labels can be read and none is cut 
   tab = open_tab("/")
   for pixels in [320, 390, 601, 667, 761, 844] {
     tab.resize(pixels, 740)
-    for measure in Measure.all {
+    for measure in Period.past_quarter.measures() {
       card = tab.bounding_box(css("[data-measure={measure.name}]"))
       labels = tab.bounding_boxes(css("[data-measure={measure.name}] text"))
       expect labels.size == 4 and labels.all(label => label.height >= 11.0 and label.x > card.x)

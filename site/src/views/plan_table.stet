@@ -4,22 +4,22 @@ import icons { Icon }
 import extra/data_table { column }
 import ../planning
 import ../rules/calendar { last_week, month }
-import ../rules/comparison { Future }
+import ../rules/measures { Measure }
+import ../rules/report { Reports }
 import ../rules/targets { Target }
-import ../rules/totals { Total }
-import ../rules/who_pays { WhoPays, margin }
+import ../rules/who_pays { margin }
 import ../session
 
-table Heading     | label: Str             | target: Target? {
-  average_wait    | "Average wait"         | :average_wait
-  longest_wait    | "Longest wait"         | :longest_wait
-  wrongly_refused | "Left wrongly refused" | :wrongly_refused
-  still_waiting   | "Still waiting"        | none
-  years_waited    | "Years waited"         | none
-  repeats         | "Repeated requests"    | none
-  overturned      | "Decisions overturned" | none
-  lose            | "People who lose"      | none
-  gain            | "People who gain"      | none
+const shown: List<Measure> = Target.all.map(target => target.measure)
+  + [:still_waiting, :years_waited, :term_repeats, :term_overturned]
+
+// The field and the heading of each column of figures.
+const headings: List<(Text, Text)> = shown.map(measure => (measure.name, heading(measure)))
+  + [("lose", "People who lose"), ("gain", "People who gain")]
+
+// The words under the table say that the years are for the whole term.
+fn heading(measure: Measure) -> Text {
+  if measure == :years_waited { "Years waited" } else { measure.label }
 }
 
 // `position` is the plan's place in the office's list. "Carry on" has none.
@@ -34,21 +34,23 @@ pub view PlanTable() {
       position,
     })
 
-  live columns = [column("name", "Plan", sortable: false)] + Heading.all.map(
-    heading => column(heading.name, heading.label, sortable: false, numeric: true, has_data: false)
+  live columns = [column("name", "Plan", sortable: false)] + headings.map(
+    ((field, label)) => column(field, label, sortable: false, numeric: true, has_data: false)
   )
   live table = data_table.table(@rows, row => row.id, @columns)
 
   <div class="compared" aria-busy={planning.compared is none}>
     <data_table.Table table={@table} label="How each plan ends">
       view cell(row, field) {
-        match (Heading.from_name(field), planning.future(row.position)) {
-          (none, _) => <Name row={row}/>
-          (some(_), none) => "…"
-          (some(heading), some(future)) => <Figure
-            heading={heading}
-            future={future}
-            who_pays={planning.who_pays(row.position)}
+        who_pays = planning.who_pays(row.position)
+        match (field, planning.future(row.position)) {
+          ("name", _) => <Name row={row}/>
+          (_, none) => "…"
+          ("lose", _) => "{who_pays?.lose.with_commas() else "–"}"
+          ("gain", _) => "{who_pays?.gain.with_commas() else "–"}"
+          (_, some(future)) => <Figure
+            measure={Measure.from_name(field) else panic("the other columns are measures")}
+            reports={future.reports()}
           />
         }
       }
@@ -77,31 +79,17 @@ view Name(row: Row) {
   </button>
 }
 
-view Figure(heading: Heading, future: Future, who_pays: WhoPays?) {
-  if heading.target is some(target) {
-    is_met = future.score(target).is_met
+view Figure(measure: Measure, reports: Reports) {
+  if Target.all.first_where(target => target.measure == measure) is some(target) {
+    is_met = target.is_met(reports)
     <span class="score" class.met={is_met}>
-      {figure(heading, future, who_pays)}
+      {measure.text_for(reports)}
       <Icon name={if is_met { icons.circle_check } else { icons.circle_x }}/>
       <span class="sr-only">
         if is_met { "(met)" } else { "(not met)" }
       </span>
     </span>
   } else {
-    {figure(heading, future, who_pays)}
-  }
-}
-
-fn figure(heading: Heading, future: Future, who_pays: WhoPays?) -> Text {
-  match heading {
-    :average_wait => future.score(:average_wait).figure
-    :longest_wait => future.score(:longest_wait).figure
-    :wrongly_refused => future.score(:wrongly_refused).figure
-    :still_waiting => future.totals.waits.open.with_commas()
-    :years_waited => Total.years_waited.of(future.totals).with_commas()
-    :repeats => Total.repeats.of(future.totals).with_commas()
-    :overturned => Total.overturned.of(future.totals).with_commas()
-    :lose => who_pays?.lose.with_commas() else "–"
-    :gain => who_pays?.gain.with_commas() else "–"
+    {measure.text_for(reports)}
   }
 }
