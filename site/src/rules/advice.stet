@@ -57,7 +57,7 @@ fn about_order(played: Term, warnings: Int) -> Advice? {
   }
 }
 
-// The briefing announces any rise in demand, so the console may plan for it.
+// The briefing announces any rise in demand, so the console may prepare for it.
 fn about_demand(played: Term) -> Advice? {
   coming = played.scenario.demand(played.week() + half_a_year)
   if coming <= played.scenario.demand(played.week()) or not is_worth_recruiting(played) {

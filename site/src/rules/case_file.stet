@@ -158,7 +158,8 @@ pub fn Case.send_request(edit self, need: Size, week: Int) {
 }
 
 pub fn Case.receive(edit self, need: Size, week: Int) {
-  // Plans and warnings go by the fresh piece, which has its whole life from the week that it came.
+  // Timed requests and warnings go by the fresh piece, which has its whole life from the week that
+  // it came.
   claim @needs[need].expiry() == some(week + @needs[need].kind.life)
 
   request = @needs[need].request else panic("only evidence that was asked for can come")

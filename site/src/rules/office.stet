@@ -1,7 +1,7 @@
 // The whole office, and what happens in it from one week to the next.
 import ./case_file { Case, carries_on, had_look, may_have_look }
 import ./evidence { Need }
-import ./planner { follows_plan }
+import ./requests { follows_schedule }
 import ./policy { Policy }
 import ./staff { Desk, Staff }
 import ./trays { Task, Trays }
@@ -381,11 +381,12 @@ fn Office.take_applications(edit self, demand: Int) {
 fn Office.raise_requests(edit self) {
   claim same_records(old @cases, @cases) and same_evidence(old @cases, @cases)
 
-  // Each open case follows its plan, made for the timing that's set and the trays as they stand.
+  // Each open case follows its schedule, made for the timing that's set and the trays as they
+  // stand.
   claim every id, before in old @cases {
     if before.is_open()
-        and planner.plan(before, @policy.timing, old @trays(), @week) returns planned {
-      follows_plan(before, @cases[id], planned, @week)
+        and requests.schedule(before, @policy.timing, old @trays(), @week) returns scheduled {
+      follows_schedule(before, @cases[id], scheduled, @week)
     }
   }
 
@@ -395,13 +396,13 @@ fn Office.raise_requests(edit self) {
     invariant every done, before in old @cases {
       if done < id
           and before.is_open()
-          and planner.plan(before, @policy.timing, trays, @week) returns planned {
-        follows_plan(before, @cases[done], planned, @week)
+          and requests.schedule(before, @policy.timing, trays, @week) returns scheduled {
+        follows_schedule(before, @cases[done], scheduled, @week)
       }
     }
 
     if @cases[id].is_open() {
-      planner.raise_due(edit @cases[id], @policy.timing, trays, @week)
+      requests.raise_due(edit @cases[id], @policy.timing, trays, @week)
     }
   }
 }

@@ -1,15 +1,15 @@
-// Foresees what will become of each open case if the manager changes nothing, and picks out the
+// Foresees what will become of each open case if the manager changes nothing, and warns of the
 // cases that are about to need their evidence all over again.
 import ./case_file { Case }
 import ./evidence { Kind, Need }
-import ./planner
+import ./requests
 import ./policy { Timing }
 import ./steps { make_due }
 import ./term { Term }
 import ./timing { first_week_together }
 import ./trays { Trays }
 
-// A case is picked out once its first expiry is this close.
+// A case gets a warning once its first expiry is this close.
 pub const warning_weeks = 6
 
 // A forecast looks far enough ahead to see everything that's on file expire.
@@ -67,40 +67,48 @@ fn is_at_risk(case: Case, forecast: Forecast) -> Bool {
     and forecast.outlook(case).loses_everything()
 }
 
-// A case on the manager's list, with what it's heading for once it's moved up. It has no first
+// A case on the watch list, with what it's heading for once it's moved up. It has no first
 // expiry if nothing on file is current.
-pub data Pick { id: Int, first_expiry: Int?, moved_up: Outlook }
+pub data Watched { id: Int, first_expiry: Int?, moved_up: Outlook }
 
-pub fn Pick.pieces_kept(self) -> Int { @moved_up.held - @moved_up.lost.size }
+pub fn Watched.pieces_kept(self) -> Int { @moved_up.held - @moved_up.lost.size }
 
-// The cases with warnings, and every one that's moved up, so that the move can be taken back. Those
-// with the most to keep come first, and those with nothing current come last.
-pub fn picks(cases: [Case], forecast: Forecast, timing: Timing, trays: Trays) -> List<Pick> {
+// The page's first list has the cases with warnings, and every one that's moved up, so that the
+// move can be taken back. Those with the most to keep come first, and those with nothing current
+// come last.
+pub fn watch_list(
+  cases: [Case],
+  forecast: Forecast,
+  timing: Timing,
+  trays: Trays,
+) -> List<Watched> {
   // Nobody goes ahead of the others unseen.
   claim every case in cases {
-    if case.is_moved_up { result.any(pick => pick.id == case.id) }
+    if case.is_moved_up { result.any(watched => watched.id == case.id) }
   }
 
-  found = cases.filter_map(case => pick_for(case, forecast, timing, trays))
-  found.sorted_by(pick => (-pick.pieces_kept(), pick.first_expiry else Int.max_value(), pick.id))
+  found = cases.filter_map(case => watch(case, forecast, timing, trays))
+  found.sorted_by(
+    watched => (-watched.pieces_kept(), watched.first_expiry else Int.max_value(), watched.id)
+  )
 }
 
-fn pick_for(case: Case, forecast: Forecast, timing: Timing, trays: Trays) -> Pick? {
+fn watch(case: Case, forecast: Forecast, timing: Timing, trays: Trays) -> Watched? {
   first_expiry = case.next_expiry(forecast.now)
   if case.is_moved_up {
-    return Pick { id: case.id, first_expiry, moved_up: forecast.outlook(case) }
+    return Watched { id: case.id, first_expiry, moved_up: forecast.outlook(case) }
   }
 
   if not is_at_risk(case, forecast) { return none }
   var supposed = copy case
   supposed.set_moved_up(true)
-  Pick { id: case.id, first_expiry, moved_up: estimate(supposed, timing, trays, forecast.now) }
+  Watched { id: case.id, first_expiry, moved_up: estimate(supposed, timing, trays, forecast.now) }
 }
 
 // Running the office again for each case that might be moved up would take too long. This goes by
 // the trays as they stand, which is only close for a case that little can get ahead of.
 fn estimate(case: Case, timing: Timing, trays: Trays, now: Int) -> Outlook {
-  var ready = first_week_together(planner.prospects(case, trays, now), now)
+  var ready = first_week_together(requests.prospects(case, trays, now), now)
   var decision_week = trays.decision_week(case, ready)
   var lost = List<Kind>()
   held = on_file(case, now)
@@ -112,7 +120,7 @@ fn estimate(case: Case, timing: Timing, trays: Trays, now: Int) -> Outlook {
     lost.push(need.kind)
     is_provided_for = need.request is not none or timing == :together and expiry <= ready
     if is_provided_for { continue }
-    ready = max(ready, expiry + planner.lead(case, need, trays, now))
+    ready = max(ready, expiry + requests.lead(case, need, trays, now))
     decision_week = trays.decision_week(case, ready)
   }
 

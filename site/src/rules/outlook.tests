@@ -52,9 +52,9 @@ test "one week more in the tray sets off one expiry after another" {
   outlook = estimate(cases[3], :at_once, one_person_trays(cases, now), now)
   expect outlook == Outlook { decision_week: 32, held: 3, lost: [:income, :residence, :doctor] }
 
-  [pick] = picks(cases, standstill(cases), :at_once, one_person_trays(cases, now))
+  [watched] = watch_list(cases, standstill(cases), :at_once, one_person_trays(cases, now))
     else panic("there's one")
-  expect (pick.id, pick.first_expiry, pick.pieces_kept()) == (3, 22, 3)
+  expect (watched.id, watched.first_expiry, watched.pieces_kept()) == (3, 22, 3)
 }
 
 test "timed requests stop at the first expiry" {
@@ -65,15 +65,17 @@ test "timed requests stop at the first expiry" {
 test "a case that's moved up stays on the list" {
   var cases = waiting_behind(0)
   forecast = decided_in(21, cases)
-  expect picks(cases, forecast, :at_once, one_person_trays(cases, now)).is_empty()
+  expect watch_list(cases, forecast, :at_once, one_person_trays(cases, now)).is_empty()
   cases[0].set_moved_up(true)
-  expect picks(cases, forecast, :at_once, one_person_trays(cases, now)).map(pick => pick.id) == [0]
+  expect watch_list(cases, forecast, :at_once, one_person_trays(cases, now))
+      .map(watched => watched.id)
+    == [0]
 }
 
 fn warnings_in(term: Term) -> List<Int> { warnings(term.office.cases, Forecast(term)) }
 
-fn picks_in(term: Term) -> List<Pick> {
-  picks(term.office.cases, Forecast(term), term.office.policy.timing, term.office.trays())
+fn watch_list_in(term: Term) -> List<Watched> {
+  watch_list(term.office.cases, Forecast(term), term.office.policy.timing, term.office.trays())
 }
 
 // How many of the pieces that a case held in a week had expired by the time it was next decided.
@@ -106,18 +108,18 @@ fn score(start: Term) -> (Int, Int, Int) {
     if case.is_open() and held >= 2 and is_soon and is_all_lost { doomed.add(case.id) }
   }
 
-  picked = warnings_in(start)
-  (picked.size, picked.count(id => doomed.has(id)), doomed.size)
+  warned = warnings_in(start)
+  (warned.size, warned.count(id => doomed.has(id)), doomed.size)
 }
 
 test "nine in ten of the cases picked out do lose everything, and nine in ten that do are picked out" {
-  (picked, right, doomed) = score(Term(:paper_chase))
-  expect right > 100 and right * 10 >= picked * 9 and right * 10 >= doomed * 9
+  (warned, right, doomed) = score(Term(:paper_chase))
+  expect right > 100 and right * 10 >= warned * 9 and right * 10 >= doomed * 9
 }
 
 test "the warnings allow for booked steps, and nine in ten still come true" {
-  (picked, right, doomed) = score(term_after(0, [:adopt(train)]))
-  expect picked == 93 and right * 10 >= picked * 9 and right * 10 >= doomed * 9
+  (warned, right, doomed) = score(term_after(0, [:adopt(train)]))
+  expect warned == 93 and right * 10 >= warned * 9 and right * 10 >= doomed * 9
 }
 
 test "a step that's booked for a later month changes the forecast from that week on" {
@@ -159,9 +161,9 @@ fn total_score(timing: Timing, order: Order) -> (Int, Int, Int) {
   (scores.sum(day => day.0), scores.sum(day => day.1), scores.sum(day => day.2))
 }
 
-test "under any instructions, nine in ten picks come true, and nine in ten such cases are picked" {
-  (picked, right, doomed) = total_score(each(Timing.all), each(Order.all))
-  expect doomed > 500 and right * 10 >= picked * 9 and right * 10 >= doomed * 9
+test "under any instructions, nine in ten warnings come true, and nine in ten such cases get one" {
+  (warned, right, doomed) = total_score(each(Timing.all), each(Order.all))
+  expect doomed > 500 and right * 10 >= warned * 9 and right * 10 >= doomed * 9
 }
 
 test "under any instructions, nine in ten of the promises that a case's page makes are kept" {
@@ -230,7 +232,7 @@ test "whoever has been moved up, the warnings agree with what each case's page s
       and forecast.outlook(case).loses_everything()
   )
   expect warnings_in(term) == at_risk.map(case => case.id)
-  listed = picks_in(term).map(pick => pick.id)
+  listed = watch_list_in(term).map(watched => watched.id)
   expect at_risk.all(case => listed.has(case.id))
 }
 
@@ -239,13 +241,13 @@ test "whoever has been moved up, the warnings agree with what each case's page s
 fn rescues(timing: Timing, order: Order) -> (Int, Int) {
   var forecast = 0, saved = 0
   for start in sample_days(timing, order) {
-    for position, pick in picks_in(start) {
-      if position >= 3 or not pick.moved_up.lost.is_empty() { continue }
+    for position, watched in watch_list_in(start) {
+      if position >= 3 or not watched.moved_up.lost.is_empty() { continue }
       var term = copy start
-      term.make(:set_moved_up(pick.id, true))
+      term.make(:set_moved_up(watched.id, true))
       forecast += 1
-      later = run_on(term).cases[pick.id]
-      if pieces_lost(start.office.cases[pick.id], start.week(), later) == 0 { saved += 1 }
+      later = run_on(term).cases[watched.id]
+      if pieces_lost(start.office.cases[watched.id], start.week(), later) == 0 { saved += 1 }
     }
   }
 
@@ -274,15 +276,16 @@ fn is_held_up_in_post(case: Case) -> Bool {
 
 test "if the post is on time, moving up a case saves the evidence that the warning says it would" {
   start = Term(:paper_chase)
-  savable = picks_in(start).filter(
-    pick => pick.moved_up.lost.is_empty() and not is_held_up_in_post(start.office.cases[pick.id])
+  savable = watch_list_in(start).filter(
+    watched => watched.moved_up.lost.is_empty()
+      and not is_held_up_in_post(start.office.cases[watched.id])
   )
   expect savable.size > 10
-  for pick in savable {
+  for watched in savable {
     var term = copy start
-    term.make(:set_moved_up(pick.id, true))
+    term.make(:set_moved_up(watched.id, true))
     term.run_until(handover + 13)
-    expect pieces_lost(start.office.cases[pick.id], handover, term.office.cases[pick.id]) == 0
+    expect pieces_lost(start.office.cases[watched.id], handover, term.office.cases[watched.id]) == 0
   }
 }
 
@@ -296,11 +299,12 @@ test "the list has just those who are warned of or moved up, and those with noth
     cases = term.office.cases
     undecided = moved.filter(case => cases[case.id].decisions == case.decisions)
     expected = Set.of(warnings_in(term) + undecided.map(case => case.id))
-    listed = picks_in(term)
-    expect listed.size == expected.size and listed.all(pick => expected.has(pick.id))
+    listed = watch_list_in(term)
+    expect listed.size == expected.size and listed.all(watched => expected.has(watched.id))
 
-    has_nothing = listed.map(pick => not cases[pick.id].needs.any(it => it.is_current(term.week())))
-    expect listed.map(pick => pick.first_expiry is none) == has_nothing
+    has_nothing =
+      listed.map(watched => not cases[watched.id].needs.any(it => it.is_current(term.week())))
+    expect listed.map(watched => watched.first_expiry is none) == has_nothing
     expect has_nothing == has_nothing.sorted() and (weeks > 0 or has_nothing.has(true))
   }
 }

@@ -2,7 +2,7 @@
 import ./calendar { day }
 import ./case_file { Case }
 import ./evidence { Kind, Need }
-import ./planner
+import ./requests
 import ./policy { Timing }
 import ./trays { Trays }
 
@@ -23,19 +23,19 @@ pub fn lanes(case: Case, timing: Timing, trays: Trays, now: Int) -> List<Lane> {
     })
   }
 
-  plan = planner.plan(case, timing, trays, now)
+  weeks_to_ask = requests.schedule(case, timing, trays, now)
   var found = List<Lane>()
   for index, need in case.needs {
     var spans = past(need, now)
-    lead = planner.lead(case, need, trays, now)
+    lead = requests.lead(case, need, trays, now)
     if need.request is some(request) {
       spans.push(Span { stretch: :waiting, from: request.raised, until: now })
       spans += expected(need.kind, now, lead)
-    } else if plan[index] is some(week) {
+    } else if weeks_to_ask[index] is some(week) {
       spans += expected(need.kind, week, lead)
     }
 
-    found.push(Lane { kind: need.kind, spans, status: status(need, plan[index], now) })
+    found.push(Lane { kind: need.kind, spans, status: status(need, weeks_to_ask[index], now) })
   }
 
   found
@@ -63,11 +63,11 @@ fn expected(kind: Kind, from: Int, lead: Int) -> List<Span> {
   ]
 }
 
-fn status(need: Need, planned: Int?, now: Int) -> Text {
+fn status(need: Need, scheduled: Int?, now: Int) -> Text {
   if need.is_current(now) and need.expiry() is some(expiry) { return "Expires {day(expiry)}" }
   next = if need.request is some(request) {
     if request.sent is none { "In the tray" } else { "In the post" }
-  } else if planned is some(week) and week > now {
+  } else if scheduled is some(week) and week > now {
     "Timed for {day(week)}"
   } else {
     "To be asked for next week"

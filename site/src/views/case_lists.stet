@@ -1,19 +1,20 @@
-// Two lists of cases: those that the console has picked out, and everyone behind the figures.
+// Two lists of cases: the watch list, of those who are warned of or moved up, and everyone behind
+// the figures.
 import fields
 import extra/data_table { DataTable, Query, column }
 import widgets/tabs
 import ../rules/calendar { day }
 import ../rules/case_file { Case }
-import ../rules/outlook { Pick, picks, warning_weeks }
+import ../rules/outlook { Watched, watch_list, warning_weeks }
 import ../rules/report { quarter, repeats_in, was_waiting }
 import ../rules/whereabouts { station_of }
 import ../session
 import ./case_dialog { MoveUp }
 
-type Listing = warnings | everyone
+type Listing = watch_list | everyone
 
 pub view CaseLists() {
-  var listing = Listing.warnings
+  var listing = Listing.watch_list
 
   <section class="panel" id="cases" aria-label="Cases">
     <tabs.Tabs
@@ -25,21 +26,21 @@ pub view CaseLists() {
     >
       view label(tab) {
         match tab {
-          :warnings => "About to need everything again ({session.warnings.size})"
+          :watch_list => "About to need everything again ({session.warnings.size})"
           :everyone => "All cases"
         }
       }
     </tabs.Tabs>
     <tabs.Panel id="lists">
       match @listing {
-        :warnings => <Warnings/>
+        :watch_list => <WatchList/>
         :everyone => <Everyone/>
       }
     </tabs.Panel>
   </section>
 }
 
-data WarningRow {
+data WatchRow {
   id: Int,
   name: Text,
   wait: Int,
@@ -49,26 +50,27 @@ data WarningRow {
   is_moved_up: Bool,
 }
 
-WarningRow is fields.Fields
+WatchRow is fields.Fields
 
-fn warning_row(pick: Pick, case: Case, now: Int) -> WarningRow {
-  WarningRow {
+fn watch_row(watched: Watched, case: Case, now: Int) -> WatchRow {
+  WatchRow {
     id: case.id,
     name: case.applicant.name,
     wait: case.wait(now),
-    first_expiry: pick.first_expiry,
-    at_stake: pick.moved_up.held,
-    kept: pick.pieces_kept(),
+    first_expiry: watched.first_expiry,
+    at_stake: watched.moved_up.held,
+    kept: watched.pieces_kept(),
     is_moved_up: case.is_moved_up,
   }
 }
 
-view Warnings() {
+view WatchList() {
   var query = Query { page_size: 10 }
-  live listed =
-    picks(session.term.office.cases, session.forecast, session.coming_timing, session.coming_trays)
+  live listed = watch_list(
+    session.term.office.cases, session.forecast, session.coming_timing, session.coming_trays,
+  )
   live rows =
-    @listed.map(pick => warning_row(pick, session.term.office.cases[pick.id], session.week))
+    @listed.map(watched => watch_row(watched, session.term.office.cases[watched.id], session.week))
   live columns = [
     column("name", "Applicant"),
     column("wait", "Weeks waited", numeric: true),

@@ -37,7 +37,7 @@ pub fn prospects(case: Case, trays: Trays, now: Int) -> List<Prospect> {
 }
 
 // For each of the case's needs, the week in which to ask for it, or none if there's no call to.
-pub fn plan(case: Case, timing: Timing, trays: Trays, now: Int) -> List<Int?> {
+pub fn schedule(case: Case, timing: Timing, trays: Trays, now: Int) -> List<Int?> {
   claim result.size == case.needs.size
 
   // All at once, whatever is missing or expired is asked for now, unless it's on its way.
@@ -75,25 +75,25 @@ pub fn plan(case: Case, timing: Timing, trays: Trays, now: Int) -> List<Int?> {
   weeks
 }
 
-// Whether the case has gained the requests that were planned for now, and no others.
-pub spec fn follows_plan(before: Case, after: Case, planned: [Int?], now: Int) -> Bool {
-  after.needs.size == before.needs.size == planned.size and every i, need in before.needs {
+// Whether the case has gained the requests that were scheduled for now, and no others.
+pub spec fn follows_schedule(before: Case, after: Case, scheduled: [Int?], now: Int) -> Bool {
+  after.needs.size == before.needs.size == scheduled.size and every i, need in before.needs {
     raised = some(Request { raised: now })
-    after.needs[i].request == if planned[i] == some(now) { raised } else { need.request }
+    after.needs[i].request == if scheduled[i] == some(now) { raised } else { need.request }
   }
 }
 
 pub fn raise_due(edit case: Case, timing: Timing, trays: Trays, now: Int) {
   require case.is_open()
-  claim if plan(old case, timing, trays, now) returns planned {
-    follows_plan(old case, case, planned, now)
+  claim if schedule(old case, timing, trays, now) returns scheduled {
+    follows_schedule(old case, case, scheduled, now)
   }
 
   claim carries_on(old case, case)
   claim case.decisions == old case.decisions and case.appeals == old case.appeals
   claim every i, need in old case.needs { case.needs[i].deliveries == need.deliveries }
 
-  for need, week in plan(case, timing, trays, now) {
+  for need, week in schedule(case, timing, trays, now) {
     if week == some(now) { case.raise_request(need, now) }
   }
 }

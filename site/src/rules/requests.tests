@@ -13,7 +13,7 @@ fn queue_of(size: Int, need: Size) -> Trays {
 }
 
 fn weeks_from_now(case: Case, trays: Trays) -> List<Int?> {
-  plan(case, :together, trays, now).map(week => week.map(planned => planned - now))
+  schedule(case, :together, trays, now).map(week => week.map(scheduled => scheduled - now))
 }
 
 test "a long tray brings its own piece forward, and puts the others back" {
