@@ -1,6 +1,7 @@
 // The running figures, each with a chart that sets it against the same office left alone, and
-// draws the future of any plan that's picked.
-import ../planning
+// draws any future that's asked for.
+import ../comparing
+import ../drawing
 import ../rules/calendar { handover, last_week }
 import ../rules/measures { Measure, Period, round_up }
 import ../rules/report { Report }
@@ -13,20 +14,20 @@ const plot_left = 32.0
 const plot_top = 6.0
 const plot_bottom = 84.0
 
-// The week that the pointer or the keys have picked, which all the charts show together.
+// The week that the pointer or the keys are at, which all the charts show together.
 var pointed_week: Int? = none
 
 live shown_week = @pointed_week else session.week
 
-// It's empty if no plan is picked, or while its figures are hidden.
-live picked_readings: List<Report> = if planning.picked is some(picked) {
-  planning.future(picked.position)?.readings else []
+// It's empty if no future is drawn, or while its figures are hidden.
+live drawn_readings: List<Report> = if drawing.drawn is some(drawn) {
+  comparing.future(drawn.position)?.readings else []
 } else {
   []
 }
 
 // Returns false if the key isn't one for the charts.
-fn pick_week(key: Str) -> Bool {
+fn point_by_key(key: Str) -> Bool {
   @pointed_week = match key {
     "ArrowLeft" => max(@shown_week - 1, first_reading)
     "ArrowRight" => min(@shown_week + 1, last_week)
@@ -47,7 +48,7 @@ pub view Figures() {
       role="group"
       aria-label="Charts. The left and right arrows pick a week."
       on.keydown={
-        if not event.alt and not event.meta and pick_week(event.key) { event.prevent_default() }
+        if not event.alt and not event.meta and point_by_key(event.key) { event.prevent_default() }
       }
       on.blur={@pointed_week = none}
     >
@@ -56,7 +57,7 @@ pub view Figures() {
     <p class="key">
       <span class="yours">"Your office"</span>
       <span class="alone">"The same office, left alone"</span>
-      if planning.picked is some(picked) { <span class="planned">"Ahead: {picked.name}"</span> }
+      if drawing.drawn is some(drawn) { <span class="planned">"Ahead: {drawn.name}"</span> }
       <span class="change">"You changed something"</span>
       <span class="note">
         "Week of {calendar.day(@shown_week)}. Waits run from the first application, and count everyone still waiting or decided in the past quarter."
@@ -68,7 +69,7 @@ pub view Figures() {
 view Figure(measure: Measure) {
   live yours = session.term.readings.map(report => measure.in_report(report))
   live alone = session.left_alone.readings.map(report => measure.in_report(report))
-  live planned = @picked_readings.map(report => measure.in_report(report))
+  live planned = @drawn_readings.map(report => measure.in_report(report))
 
   <article class="panel" data-measure={measure.name}>
     <h2>{measure.label}</h2>
@@ -84,10 +85,10 @@ view Figure(measure: Measure) {
       <small>"Left alone: {measure.format(@alone[@shown_week - first_reading])}"</small>
     </p>
     <Chart label={measure.label} yours={@yours} alone={@alone} planned={@planned}/>
-    if planning.picked is some(picked) {
+    if drawing.drawn is some(drawn) {
       figure = @planned.get((@pointed_week else last_week) - first_reading)
       <p class="ahead">
-        <span>{picked.name}</span>
+        <span>{drawn.name}</span>
         if @pointed_week is none { " at the end" }
         ": "<b>{figure.map(found => measure.format(found)) else "…"}</b>" {measure.unit}"
       </p>

@@ -2,6 +2,8 @@
 import fields
 import icons { Icon }
 import extra/data_table { column }
+import ../comparing
+import ../drawing
 import ../planning
 import ../rules/calendar { last_week, month }
 import ../rules/measures { Measure }
@@ -39,11 +41,11 @@ pub view PlanTable() {
   )
   live table = data_table.table(@rows, row => row.id, @columns)
 
-  <div class="compared" aria-busy={planning.compared is none}>
+  <div class="compared" aria-busy={comparing.compared is none}>
     <data_table.Table table={@table} label="How each plan ends">
       view cell(row, field) {
-        who_pays = planning.who_pays(row.position)
-        match (field, planning.future(row.position)) {
+        who_pays = comparing.who_pays(row.position)
+        match (field, comparing.future(row.position)) {
           ("name", _) => <Name row={row}/>
           (_, none) => "…"
           ("lose", _) => "{who_pays?.lose.with_commas() else "–"}"
@@ -61,7 +63,7 @@ pub view PlanTable() {
     <p id="compared-status" role="status">
       if session.is_playing {
         "Pause to see the figures."
-      } else if planning.compared is none {
+      } else if comparing.compared is none {
         "Working out the figures…"
       }
     </p>
@@ -72,8 +74,8 @@ view Name(row: Row) {
   <button
     class="small name"
     aria-label="Draw {row.name} on the charts"
-    aria-pressed={planning.is_picked(row.position)}
-    on.click={planning.toggle_picked(row.position)}
+    aria-pressed={drawing.is_drawn(row.position)}
+    on.click={drawing.toggle(row.position)}
   >
     <Icon name={icons.chart_line}/>{row.name}
   </button>

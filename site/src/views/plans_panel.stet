@@ -1,5 +1,6 @@
 // The office's plans, side by side. It sits under the charts, and folds away.
 import icons { Icon }
+import ../comparing
 import ../planning
 import ../rules/calendar { day }
 import ../rules/plans { Plan, max_plans }
@@ -49,7 +50,11 @@ pub view PlansPanel() {
       <div class="side-by-side">
         <CarryOnCard/>
         for position, plan in planning.written {
-          <PlanCard plan={plan} who_pays={planning.who_pays(position)} on.edit={open_editor(plan)}/>
+          <PlanCard
+            plan={plan}
+            who_pays={comparing.who_pays(position)}
+            on.edit={open_editor(plan)}
+          />
         }
       </div>
     }
