@@ -1,9 +1,11 @@
 import widgets/dialog
 import widgets/toasts
 import widgets/tooltips
-import ./planning
-import ./saving
 import ./session
+
+// saving.stet and session.stet import each other. Listing it second makes saving.stet start first,
+// so that the term can be restored from its slot.
+import ./saving
 import ./views/advisor { Advisor }
 import ./views/briefing { Briefing }
 import ./views/case_dialog { CaseDialog }
@@ -19,8 +21,8 @@ import ./views/unreadable { UnreadableSaves }
 
 // Nothing else writes to storage. The first two leave an unreadable save alone, and only the
 // notices about those lead to the third.
-claim never uses Storage.set except [session.keep, planning.change, saving.replace_unreadable]
-claim never uses saving.replace_unreadable except [UnreadableSaves]
+claim never uses Storage.set except [saving.save_term, saving.change_plans, saving.start_afresh]
+claim never uses saving.start_afresh except [UnreadableSaves]
 
 view Page() {
   <TopBar/>

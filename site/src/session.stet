@@ -1,5 +1,4 @@
 // The page's state: the term that's being played, and everything that's worked out from it.
-import storage
 import widgets/dialog
 import widgets/toasts
 import ./rules/calendar
@@ -14,11 +13,7 @@ import ./rules/term { Move, Term }
 import ./rules/trays { Trays }
 import ./saving
 
-const save_key = "term"
-live saved = storage.slot(save_key, Save {}, on.outside_change: follow_other_tab())
-pub live is_save_unreadable = @saved.is_unreadable
-
-pub var term: Term = @saved.value.restore()
+pub var term: Term = saving.saved_term.restore()
 pub var is_playing = false
 var opened_id: Int? = none
 
@@ -75,14 +70,8 @@ action ask_and_go_to(other: Save, question: Text, accept: Text) {
 
 pub fn make(move: Move) {
   @term.make(move)
-  keep()
+  saving.save_term()
 }
-
-fn keep() {
-  if saving.may_write(@saved, save_key) { @saved.set(Save.of(@term)) }
-}
-
-pub fn start_afresh() { saving.replace_unreadable(@saved, save_key, Save.of(@term)) }
 
 fn show(other: Save) {
   @is_playing = false
@@ -90,11 +79,11 @@ fn show(other: Save) {
   @term = other.restore()
 }
 
-fn follow_other_tab() { show(@saved.value) }
+pub fn follow_other_tab() { show(saving.saved_term) }
 
 fn go_to(other: Save) {
   show(other)
-  keep()
+  saving.save_term()
 }
 
 pub fn undo() {
@@ -116,7 +105,7 @@ fn run_until(week: Int) {
   earlier = @term.attempts.size
   (looked_at, first_week) = (copy @term.office.booked_looks, @week)
   @term.run_until(week)
-  keep()
+  saving.save_term()
   report_looks(looked_at, first_week)
   report_skips(@term.attempts[earlier..])
 }

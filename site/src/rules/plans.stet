@@ -28,7 +28,7 @@ pub fn Plans.of(self, scenario: Scenario) -> List<Plan> {
 
 // Replaces the office's plan that has this id, or else adds one. Returns false if there's no room.
 // The steps are put in order of date, and those that share a date stay as they were listed.
-pub fn Plans.keep(edit self, scenario: Scenario, id: Int?, name: Str, steps: Steps) -> Bool {
+pub fn Plans.write(edit self, scenario: Scenario, id: Int?, name: Str, steps: Steps) -> Bool {
   in_order = steps.sorted_by(step => step.week)
   if @written.find_where(plan => plan.scenario == scenario and some(plan.id) == id) is some(at) {
     @written[at] = Plan { ..@written[at], name, steps: in_order }

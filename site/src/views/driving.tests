@@ -22,7 +22,7 @@ pub fn open_term(played: Term) -> BrowserTab {
 // Opens the page with these plans already written, by name.
 pub fn open_with_plans(named: [(Text, List<Step>)]) -> BrowserTab {
   var plans = Plans()
-  for (name, steps) in named { expect plans.keep(:paper_chase, none, name, steps) }
+  for (name, steps) in named { expect plans.write(:paper_chase, none, name, steps) }
   tab = open_blank_tab()
   tab.store(:local, "plans", json.encode(plans))
   tab.visit("/")

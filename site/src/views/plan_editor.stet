@@ -44,7 +44,7 @@ pub view PlanEditor(plan: Plan?, on.close) {
     if title.is_empty() {
       @problem = "Give the plan a name."
       Window.focus("plan-name")
-    } else if planning.keep(plan?.id, title, @steps) {
+    } else if planning.write(plan?.id, title, @steps) {
       on.close()
     } else {
       @problem = "This office already has {max_plans} plans."
