@@ -7,7 +7,7 @@ import ./rules/outlook { Forecast }
 import ./rules/save { Save }
 import ./rules/scenario { Scenario }
 import ./rules/second_look
-import ./rules/steps { Attempt }
+import ./rules/steps { skip_notice }
 import ./rules/whereabouts
 import ./rules/term { Move, Term }
 import ./rules/trays { Trays }
@@ -107,23 +107,15 @@ fn run_until(week: Int) {
   @term.run_until(week)
   saving.save_term()
   report_looks(looked_at, first_week)
-  report_skips(@term.attempts[earlier..])
+  if skip_notice(@term.attempts[earlier..]) is some(notice) {
+    toasts.show(notice, kind: :warning, duration: time_to_read)
+  }
 }
 
 fn report_looks(ids: [Size], week: Int) {
   if ids.is_empty() { return }
   cases = ids.map(id => @term.office.cases[id])
   toasts.show(second_look.notice(cases, week), duration: time_to_read)
-}
-
-// There's just one notice, since a dozen would cover a phone's screen.
-fn report_skips(attempts: [Attempt]) {
-  skips = attempts.filter_map(attempt => (attempt.step, try attempt.obstacle))
-  (step, obstacle) = skips.first() else return
-  var notice =
-    "“{step.adjustment.label()}” was skipped on {calendar.day(step.week)}: {obstacle.reason()}."
-  if skips.size > 1 { notice += " See Plans for {skips.size - 1} more." }
-  toasts.show(notice, kind: :warning, duration: time_to_read)
 }
 
 // Time stops while a case is being read.

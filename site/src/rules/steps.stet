@@ -1,6 +1,6 @@
 // Adjustments to the staff and the instructions, and steps, which are adjustments with a date. One
 // that's made by hand and one that was booked both go through `try_to_make`.
-import ./calendar { handover, last_week }
+import ./calendar { day, handover, last_week }
 import ./policy { Order, Policy, Timing }
 import ./staff { Desk, Staff }
 import ./verdict { Pace }
@@ -79,6 +79,16 @@ pub data Step { week: TermWeek, adjustment: Adjustment }
 
 // A step in its week. It's made unless there's an obstacle.
 pub data Attempt { step: Step, obstacle: Obstacle? }
+
+// It's none if no step was skipped. There's just one notice, since a dozen would cover a phone's
+// screen.
+pub fn skip_notice(attempts: [Attempt]) -> Text? {
+  skips = attempts.filter_map(attempt => (attempt.step, try attempt.obstacle))
+  (step, obstacle) = try skips.first()
+  var notice = "“{step.adjustment.label()}” was skipped on {day(step.week)}: {obstacle.reason()}."
+  if skips.size > 1 { notice += " See Plans for {skips.size - 1} more." }
+  notice
+}
 
 // The steps that aren't past, as they're listed.
 pub fn still_ahead(steps: [Step], now: Int) -> List<Step> { steps.filter(step => step.week >= now) }

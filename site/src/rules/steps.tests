@@ -32,6 +32,15 @@ test "a step that can't be made is skipped, and those after it go on" {
   expect foreseen == obstacles(played)
 }
 
+test "one notice names the first step that was skipped, and counts the rest" {
+  attempts = term_after(13, [:adopt(overreach)], :surge).attempts
+  expect skip_notice(attempts)
+    == "“Move someone from Appeals to Decisions” was skipped on 4 Jan 2027: Appeals can't spare its only trained person. See Plans for 1 more."
+  expect skip_notice(attempts[1..])
+    == "“Train a recruit for Requests” was skipped on 1 Mar 2027: no recruit is left."
+  expect skip_notice(attempts[1..4]) is none
+}
+
 test "adopting leaves out past steps, and replaces those that were booked" {
   var played = term_after(4, [:adopt(overreach)])
   played.make(:adopt(train))
