@@ -5,6 +5,8 @@ import ./policy { Order, Policy, Timing }
 import ./staff { Desk, Staff }
 import ./verdict { Pace }
 
+// `Move`, in term.stet, repeats these five so that the saved text stays as it is. A case that's
+// added here needs one there too.
 pub type Adjustment =
   | set_timing(Timing)
   | set_order(Order)

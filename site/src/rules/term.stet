@@ -13,6 +13,9 @@ import ./world { World }
 // Readings begin half a year before the handover, to show what's being inherited.
 pub const first_reading = handover - 26
 
+// One change that the manager makes. The first five are an `Adjustment` made by hand. They're
+// repeated here because a save writes them bare, as in `"move":{"set_pace":"careful"}`, and a
+// single case that held an Adjustment would put its own name around that.
 pub type Move =
   | set_timing(Timing)
   | set_order(Order)
@@ -24,6 +27,7 @@ pub type Move =
   | cancel(position: Int)
   | set_look_booked(case: Int, is_booked: Bool)
 
+// The adjustment that a move makes, if it's one of those five. steps.stet says what each does.
 fn Move.adjustment(self) -> Adjustment? {
   match self {
     :set_timing(timing) => :set_timing(timing)
@@ -248,13 +252,14 @@ pub fn Term.make(edit self, move: Move) {
 
   if not @allows(move) { return }
   match move {
+    :set_timing(_) | :set_order(_) | :set_pace(_) | :transfer(_, _) | :recruit(_) => {
+      adjustment = move.adjustment() else panic("these five are adjustments")
+      _ = adjustment.try_to_make(edit @office.staff, edit @office.policy)
+    }
     :set_moved_up(case, is_moved_up) => @office.set_moved_up(case, is_moved_up)
     :set_look_booked(case, is_booked) => @office.set_look_booked(case, is_booked)
     :adopt(planned) => @booked = still_ahead(planned, @office.week)
     :cancel(position) => _ = @booked.remove(position)
-    else => if move.adjustment() is some(adjustment) {
-      _ = adjustment.try_to_make(edit @office.staff, edit @office.policy)
-    }
   }
 
   @log.push(Entry { week: @week(), move })
@@ -263,6 +268,10 @@ pub fn Term.make(edit self, move: Move) {
 pub fn Term.allows(self, move: Move) -> Bool {
   if @is_over() { return false }
   match move {
+    :set_timing(_) | :set_order(_) | :set_pace(_) | :transfer(_, _) | :recruit(_) => {
+      adjustment = move.adjustment() else panic("these five are adjustments")
+      adjustment.obstacle(@office.staff, @office.policy) is none
+    }
     :set_moved_up(id, is_moved_up) =>
       @office.cases.get(id) is some(case) and case.is_open() and case.is_moved_up != is_moved_up
     :set_look_booked(id, is_booked) => if is_booked {
@@ -272,8 +281,6 @@ pub fn Term.allows(self, move: Move) -> Bool {
     }
     :adopt(planned) => still_ahead(planned, @week()) != @booked
     :cancel(position) => 0 <= position < @booked.size
-    else => move.adjustment() is some(adjustment)
-      and adjustment.obstacle(@office.staff, @office.policy) is none
   }
 }
 
