@@ -1,7 +1,7 @@
 // Runs plans side by side to the end of the term. Each is adopted in a copy of the real term, by
 // the move that the manager would make, so there's no second set of rules for it to go by.
 import ./calendar { handover, last_week }
-import ./office { keeps_cases }
+import ./case_changes { keeps_cases }
 import ./report { Report, Reports, waits }
 import ./steps { Step }
 import ./term { Term, weeks_on }

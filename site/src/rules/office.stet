@@ -1,11 +1,15 @@
-// The whole office, and what happens in it from one week to the next.
-import ./case_file { Case, carries_on, had_look, may_have_look }
-import ./evidence { Need }
+// The whole office, and what happens in it from one week to the next. `pass_week` is followed by
+// its steps, in the order that it takes them. case_changes.stet defines the words that the claims
+// use.
+import ./case_changes {
+  appeal_week, decides_all, decides_in_turn, keeps_cases, makes_looks, only_answers, only_decides,
+  only_receives, raises_no_request, reopens_if_due, reviews_at, same_deliveries, same_records,
+}
+import ./case_file { Case, carries_on, may_have_look }
 import ./requests { follows_schedule }
 import ./policy { Policy }
 import ./staff { Desk, Staff }
-import ./trays { Task, Trays }
-import ./verdict { Pace, Review, judge }
+import ./trays { Trays }
 import ./world { World }
 
 pub const looks_a_week = 3
@@ -40,7 +44,8 @@ pub type Office {
       }
     }
   }
-  // At most three looks are booked, each for a different case that can have one this week.
+  // At most three looks are booked, each for a different case that can have one this week. The 3 is
+  // written out so that a slip in `looks_a_week` fails the proof.
   claim @booked_looks.size <= 3
   claim every at, id in @booked_looks {
     id < @cases.size and may_have_look(@cases[id], @week) and not @booked_looks[..at].has(id)
@@ -116,7 +121,7 @@ pub fn Office.pass_week(edit self, demand: Int) {
   // exception is for someone who was awarded this week, on a look that was booked for them.
   claim every id, before in old @cases {
     is_awarded = (old @booked_looks).has(id) and @cases[id].is_awarded_on_second_look()
-    is_awarded or lodges_appeal(@world, @week, before, @cases[id])
+    is_awarded or reopens_if_due(@world, @week, before, @cases[id])
   }
 
   // Every look that was booked is made, and no other.
@@ -147,121 +152,10 @@ pub fn Office.pass_week(edit self, demand: Int) {
   prove every id, case in worked { @cases[id].decisions == case.decisions }
 }
 
-// No case is dropped, and none has its first application moved or its record rewritten.
-pub spec fn keeps_cases(before: [Case], after: [Case]) -> Bool {
-  before.size <= after.size and every id in 0..before.size { carries_on(before[id], after[id]) }
-}
-
-// Every first decision that's in `after`, and wasn't in `before`, was made at that pace. So it came
-// out as it would for anyone with the same merits, however long they'd waited.
-pub spec fn reviews_at(pace: Pace, before: [Case], after: [Case]) -> Bool {
-  every id, case in after {
-    was_undecided = id >= before.size or before[id].decisions.is_empty()
-    if was_undecided and case.decisions.first() is some(made) {
-      made.review == Review.first(pace)
-        and made.outcome == judge(case.applicant.merits, :first(pace))
-    }
-  }
-}
-
-// The week in which the refusal that stands will come back as an appeal, if it's going to.
-spec fn appeal_week(world: World, case: Case) -> Int? {
-  weeks = try world.weeks_until_appeal(case)
-  case.decisions[case.decisions.size - 1].week + weeks
-}
-
-// Every appeal that was due by that week has reopened its case.
-spec fn lodges_appeals(world: World, week: Int, before: [Case], after: [Case]) -> Bool {
-  before.size <= after.size
-    and every id, case in before { lodges_appeal(world, week, case, after[id]) }
-}
-
-spec fn lodges_appeal(world: World, week: Int, before: Case, after: Case) -> Bool {
-  if appeal_week(world, before) is some(due) and due <= week {
-    after.is_open() and after.appeals == before.appeals + [week]
-  }
-}
-
-spec fn makes_looks(booked: [Size], week: Int, before: [Case], after: [Case]) -> Bool {
-  before.size <= after.size and every id, case in before {
-    if booked.has(id) {
-      had_look(week, case, after[id])
-    } else {
-      after[id].looked_again == case.looked_again
-    }
-  }
-}
-
-spec fn decides_in_turn(trays: Trays, before: [Case], after: [Case]) -> Bool {
-  every desk: Desk { decides_all(trays.at(desk).this_week(), before, after) }
-}
-
-spec fn decides_all(tasks: [Task], before: [Case], after: [Case]) -> Bool {
-  every task in tasks {
-    if task.need is none {
-      task.case < before.size <= after.size
-        and after[task.case].decisions.size > before[task.case].decisions.size
-    }
-  }
-}
-
-// Any evidence that's new in `after` had been asked for, and is dated that week.
-spec fn only_receives(week: Int, before: [Case], after: [Case]) -> Bool {
-  every id, case in after {
-    if id < before.size {
-      every i, need in case.needs { only_answers(week, before[id].needs[i], need) }
-    } else {
-      every need in case.needs { need.deliveries.is_empty() }
-    }
-  }
-}
-
-spec fn only_answers(week: Int, before: Need, after: Need) -> Bool {
-  every n, delivery in after.deliveries {
-    if n >= before.deliveries.size { before.request is not none and delivery.received == week }
-  }
-}
-
-// No evidence has been added to any case.
-pub spec fn same_evidence(before: [Case], after: [Case]) -> Bool {
-  before.size == after.size and every id, case in before {
-    every i, need in case.needs { after[id].needs[i].deliveries == need.deliveries }
-  }
-}
-
-// No evidence has come, and nothing more has been asked for.
-spec fn no_new_evidence(before: [Case], after: [Case]) -> Bool {
-  before.size == after.size and every id, case in before {
-    every i, need in case.needs {
-      later = after[id].needs[i]
-      later.deliveries == need.deliveries and if need.request is none { later.request is none }
-    }
-  }
-}
-
-// No case has been added, decided or appealed.
-pub spec fn same_records(before: [Case], after: [Case]) -> Bool {
-  before.size == after.size and every id, case in before {
-    after[id].decisions == case.decisions and after[id].appeals == case.appeals
-  }
-}
-
-// Any change to a case's record is one decision on an open case, made in that week at that pace.
-spec fn only_decides(week: Int, pace: Pace, before: [Case], after: [Case]) -> Bool {
-  before.size == after.size and every id, earlier in before {
-    (later, count) = (after[id], earlier.decisions.size)
-    later.appeals == earlier.appeals
-      and later.decisions.size <= count + 1
-      and if later.decisions.size > count {
-        made = later.decisions[count]
-        earlier.is_open() and made.week == week and (count > 0 or made.review == Review.first(pace))
-      }
-  }
-}
-
+// Each desk takes tasks from the top of its tray, until it has no more room.
 fn Office.work(edit self) {
   claim only_decides(@week, @policy.pace, old @cases, @cases)
-  claim no_new_evidence(old @cases, @cases)
+  claim same_deliveries(old @cases, @cases) and raises_no_request(old @cases, @cases)
   claim if (old self).trays() returns waiting { decides_in_turn(waiting, old @cases, @cases) }
 
   trays = @trays()
@@ -276,7 +170,8 @@ fn Office.work(edit self) {
 }
 
 fn Office.send_request(edit self, id: Size, need: Size) {
-  claim same_records(old @cases, @cases) and no_new_evidence(old @cases, @cases)
+  claim same_records(old @cases, @cases)
+  claim same_deliveries(old @cases, @cases) and raises_no_request(old @cases, @cases)
 
   @cases[id].send_request(need, @week)
   asked = @cases[id].needs[need]
@@ -291,7 +186,7 @@ fn Office.send_request(edit self, id: Size, need: Size) {
 
 fn Office.decide(edit self, id: Size) {
   claim only_decides(@week, @policy.pace, old @cases, @cases)
-  claim no_new_evidence(old @cases, @cases)
+  claim same_deliveries(old @cases, @cases) and raises_no_request(old @cases, @cases)
   claim id < @cases.size and @cases[id].decisions.size > (old @cases)[id].decisions.size
 
   _ = @cases[id].decide(@week, @policy.pace) else panic("only a ready case is put up for decision")
@@ -321,11 +216,12 @@ fn Office.make_looks(edit self) {
   }
 }
 
+// Evidence and appeals that are due reach their cases.
 fn Office.open_post(edit self) {
   proved require @booked_looks.is_empty()
   claim @cases.size == old @cases.size
   claim every id, before in old @cases { @cases[id].decisions == before.decisions }
-  claim lodges_appeals(@world, @week, old @cases, @cases)
+  claim every id, before in old @cases { reopens_if_due(@world, @week, before, @cases[id]) }
   claim only_receives(@week, old @cases, @cases)
 
   now = @week
@@ -379,7 +275,7 @@ fn Office.take_applications(edit self, demand: Int) {
 }
 
 fn Office.raise_requests(edit self) {
-  claim same_records(old @cases, @cases) and same_evidence(old @cases, @cases)
+  claim same_records(old @cases, @cases) and same_deliveries(old @cases, @cases)
 
   // Each open case follows its schedule, made for the timing that's set and the trays as they
   // stand.

@@ -1,6 +1,6 @@
 import ./policy { Order, Timing }
 import ./staff { Headcount }
-import ./verdict { Outcome }
+import ./verdict { Outcome, Pace }
 
 // It's short of assessors, so evidence expires while cases wait for them.
 const short_handed = Headcount { requests: 2, assessments: 2, decisions: 2, appeals: 1 }

@@ -1,7 +1,8 @@
 // A manager's two years in one office: what they did, and what the figures were each week.
 import ./calendar { handover, last_week }
 import ./case_file { may_have_look }
-import ./office { Office, keeps_cases, reviews_at, same_evidence, same_records }
+import ./case_changes { keeps_cases, reviews_at, same_deliveries, same_records }
+import ./office { Office }
 import ./policy { Order, Policy, Timing }
 import ./report { Report, Reports, quarter, waits }
 import ./scenario { Scenario }
@@ -190,7 +191,8 @@ fn Term.pass_week(edit self) {
     == old @office.cases.size
       + max(@office.world.arrivals(@office.week, @scenario.demand(old @office.week)), 0)
 
-  // A reading takes in all of the office's cases, and looks back 13 weeks.
+  // A reading takes in all of the office's cases, and looks back 13 weeks. That's written out so
+  // that a slip in `quarter` fails the proof.
   claim if @readings.last() is some(latest) {
     latest.waits == waits(@office.cases, @office.week - 13, @office.week)
   }
@@ -208,7 +210,7 @@ pub fn Term.make(edit self, move: Move) {
   claim @office.week == old @office.week and same_records(old @office.cases, @office.cases)
 
   // Nor does one supply or renew any evidence.
-  claim same_evidence(old @office.cases, @office.cases)
+  claim same_deliveries(old @office.cases, @office.cases)
 
   // The instructions are the ones that the manager last gave.
   claim @office.policy
@@ -235,6 +237,7 @@ pub fn Term.make(edit self, move: Move) {
   claim if move is :adopt(_) | :cancel(_) { identical(@office, old @office) }
 
   // A look is booked whenever the case may have one and the week has room, and can be taken back.
+  // The 3 is written out so that a slip in `looks_a_week` fails the proof.
   spec looks = old @office.booked_looks
   claim @office.booked_looks == match move {
     :set_look_booked(id, is_booked) if not old @is_over() => if not is_booked {

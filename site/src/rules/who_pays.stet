@@ -1,7 +1,8 @@
 // Who would wait longer under a plan than if the office carried on, and who would wait less.
 import ./case_file { Case }
 
-// A wait has to change by this many weeks to count.
+// A wait has to change by this many weeks to count. The claims below write out the 4, so that a
+// slip here fails their proofs.
 pub const margin = 4
 
 type Effect = loses | gains | refused_sooner | about_the_same
