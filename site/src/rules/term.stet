@@ -255,10 +255,13 @@ pub fn Term.make(edit self, move: Move) {
 
   if not @allows(move) { return }
   match move {
-    :set_timing(_) | :set_order(_) | :set_pace(_) | :transfer(_, _) | :recruit(_) => {
-      adjustment = move.adjustment() else panic("these five are adjustments")
-      _ = adjustment.try_to_make(edit @office.staff, edit @office.policy)
-    }
+    :set_timing(_)
+      | :set_order(_)
+      | :set_pace(_)
+      | :transfer(_, _)
+      | :recruit(_) => if move.adjustment() is some(adjustment) {
+        _ = adjustment.try_to_make(edit @office.staff, edit @office.policy)
+      }
     :set_moved_up(case, is_moved_up) => @office.set_moved_up(case, is_moved_up)
     :set_look_booked(case, is_booked) => @office.set_look_booked(case, is_booked)
     :adopt(planned) => @booked = still_ahead(planned, @office.week)
@@ -271,10 +274,9 @@ pub fn Term.make(edit self, move: Move) {
 pub fn Term.allows(self, move: Move) -> Bool {
   if @is_over() { return false }
   match move {
-    :set_timing(_) | :set_order(_) | :set_pace(_) | :transfer(_, _) | :recruit(_) => {
-      adjustment = move.adjustment() else panic("these five are adjustments")
-      adjustment.obstacle(@office.staff, @office.policy) is none
-    }
+    :set_timing(_) | :set_order(_) | :set_pace(_) | :transfer(_, _) | :recruit(_) =>
+      move.adjustment() is some(adjustment)
+        and adjustment.obstacle(@office.staff, @office.policy) is none
     :set_moved_up(id, is_moved_up) =>
       @office.cases.get(id) is some(case) and case.is_open() and case.is_moved_up != is_moved_up
     :set_look_booked(id, is_booked) => if is_booked {
