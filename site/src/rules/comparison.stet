@@ -14,6 +14,9 @@ pub fn Future.of(ended: Term) -> Future {
   claim result.totals.waits == waits(ended.office.cases, handover, ended.office.week)
   claim result.readings == ended.readings
 
+  // The table of plans reads its figures from the same reports as the ending and its targets do.
+  claim if ended.reports() returns shown { result.reports() == shown }
+
   Future { totals: ended.totals(), readings: ended.readings }
 }
 
