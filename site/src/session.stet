@@ -8,9 +8,9 @@ import ./rules/save { Save }
 import ./rules/scenario { Scenario }
 import ./rules/second_look
 import ./rules/steps { skip_notice }
-import ./rules/whereabouts
 import ./rules/term { Move, Term }
 import ./rules/trays { Trays }
+import ./rules/whereabouts
 import ./saving
 
 pub var term: Term = saving.saved_term.restore()

@@ -1,7 +1,7 @@
-import ./samples { term_after }
 import ./calendar { last_week, next_month }
 import ./outlook
 import ./policy { Order }
+import ./samples { term_after }
 import ./scenario { Scenario }
 
 fn advice_for(played: Term) -> Advice {

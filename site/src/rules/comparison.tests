@@ -1,9 +1,9 @@
+import ./measures { Measure }
 import ./samples { Sketch, dated, newest, overreach, term_after, train }
 import ./save { Save }
 import ./scenario { Scenario }
-import ./term { Move }
 import ./targets { Target }
-import ./measures { Measure }
+import ./term { Move }
 import ./who_pays { Loser }
 
 // The seven figures, in the order of the columns in the page's table of plans.

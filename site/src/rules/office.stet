@@ -6,8 +6,8 @@ import ./case_changes {
   only_receives, raises_no_request, reopens_if_due, reviews_at, same_deliveries, same_records,
 }
 import ./case_file { Case, carries_on, may_have_look }
-import ./requests { follows_schedule }
 import ./policy { Policy }
+import ./requests { follows_schedule }
 import ./staff { Desk, Staff }
 import ./trays { Trays }
 import ./world { World }

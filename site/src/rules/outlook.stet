@@ -2,8 +2,8 @@
 // cases that are about to need their evidence all over again.
 import ./case_file { Case }
 import ./evidence { Kind, Need }
-import ./requests
 import ./policy { Timing }
+import ./requests
 import ./steps { make_due }
 import ./term { Term }
 import ./timing { first_week_together }

@@ -1,5 +1,5 @@
-import ./samples { term_after }
 import ./policy { Order, Timing }
+import ./samples { term_after }
 import ./scenario { Scenario }
 import ./term { Term }
 import ./verdict { Pace }

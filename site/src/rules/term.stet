@@ -1,7 +1,7 @@
 // A manager's two years in one office: what they did, and what the figures were each week.
 import ./calendar { handover, last_week }
-import ./case_file { may_have_look }
 import ./case_changes { keeps_cases, reviews_at, same_deliveries, same_records }
+import ./case_file { may_have_look }
 import ./office { Office }
 import ./policy { Order, Policy, Timing }
 import ./report { Report, Reports, quarter, waits }

@@ -2,8 +2,8 @@
 import ./calendar { day }
 import ./case_file { Case }
 import ./evidence { Kind, Need }
-import ./requests
 import ./policy { Timing }
+import ./requests
 import ./trays { Trays }
 
 pub type Stretch = waiting | current | expired | expected_wait | expected_life

@@ -1,7 +1,7 @@
 import test_tabs { BrowserTab, css, open_tab }
-import ../rules/samples { term_after }
 import ../rules/calendar { handover, last_week }
 import ../rules/policy { Order }
+import ../rules/samples { term_after }
 import ../rules/scenario { Scenario }
 import ../rules/term { Term }
 import ./driving { add_staff, open_term, run_months }
