@@ -1,7 +1,40 @@
 import test_tabs { css, open_tab, wait }
 import ./views/driving { add_staff, run_months }
+import ./views/reading { figures, warns_of }
 
 with test_tabs
+
+// README.md quotes these figures, so change them there as well.
+test "the example in README.md runs as shown" {
+  set_time_limit(120s)
+  tab = open_tab("/")
+  expect tab.is_visible("The paper chase") and tab.has_text(css(".note"), "Week of 4 Jan 2027.")
+  expect figures(tab)[0] == "18.5" and figures(tab)[2] == "437" and warns_of(tab, 153)
+  expect tab.has_text(css("aside"), "399 of the past quarter's 1,157 requests")
+  tab.click("Time the requests")
+  expect warns_of(tab, 112)
+  tab.click("Put the nearest expiry first")
+  expect warns_of(tab, 22)
+  expect tab.has_text(css("aside"), "The assessments desk has the longest tray")
+  tab.click("Train a recruit there")
+  add_staff(tab, "Decisions", "Train a recruit")
+  run_months(tab, 6)
+  expect tab.is_visible("July 2027") and figures(tab)[0] == "22.8"
+  expect tab.texts(css(".reading small"))[0] == "Left alone: 27.0"
+
+  tab.click("Play")
+  wait(1m)
+  expect tab.is_visible("You broke the loop")
+    and tab.texts(css(".targets b")) == ["8.8", "38", "53"]
+  expect tab.texts(css(".ending dl div")) == [
+    "Years waited, in all 711 Left alone: 1,547",
+    "Repeated requests 662 Left alone: 4,892",
+    "Decisions overturned 141 Left alone: 31",
+    "Left wrongly refused 53 Left alone: 32",
+    "Term's longest wait 92 weeks Left alone: 161 weeks",
+  ]
+  expect tab.has_text(css(".caveat"), "closes 948 cases to your 1,795,")
+}
 
 test "the page explains itself, and stops the clock to do it" {
   tab = open_tab("/")
