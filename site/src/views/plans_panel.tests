@@ -139,7 +139,7 @@ fn tab_to(tab: BrowserTab, target: Str, key: Str = "tab") {
   expect tab.is_focused(target)
 }
 
-test "a plan can be written, picked, adopted, cancelled and deleted by the keys alone" {
+test "a plan can be written, drawn, adopted, cancelled and deleted by the keys alone" {
   set_time_limit(120s)
   tab = open_tab("/")
   tab_to(tab, "Write a plan")
